@@ -1,0 +1,44 @@
+// The passage that the librarian enters, as a row of words.
+import unicode
+
+pub data Word {
+  text: Text,  // As it was entered, with its capitals and punctuation.
+  id: Int,     // Words that a reader would call the same, such as "The" and "the,", share an id.
+}
+
+// Splits `text` at whitespace. What can't be seen, such as a byte-order mark, isn't a word.
+pub fn split(text: Str) -> List<Word> {
+  var ids = Map<Text, Int>(), words = List<Word>()
+  for word in unicode.words(text.trim_prefix("\u{feff}")) {
+    if word.char_list().all(c => unicode.is_default_ignorable(c)) { continue }
+    next_id = ids.size
+    words.push(Word { text: word, id: ids.get_or_insert(spelling(word), next_id) })
+  }
+
+  words
+}
+
+// Returns the word without its capitals, its punctuation or anything invisible.
+fn spelling(word: Str) -> Text {
+  var letters = ""
+  for c in unicode.nfkc(word).chars {
+    if is_spelled(c) { letters.push_char(c) }
+  }
+
+  unicode.name_key(letters)
+}
+
+fn is_spelled(c: Char) -> Bool {
+  is_accent = unicode.category(c) is :nonspacing_mark | :spacing_mark
+  (unicode.is_letter(c) or unicode.is_digit(c) or is_accent) and not unicode.is_default_ignorable(c)
+}
+
+pub fn Word.has_punctuation(self) -> Bool { not @text.char_list().all(c => is_spelled(c)) }
+
+// Whether a mistake in this word could be traced to it. It can't if the word has a twin nearby:
+// "by day day" is "day by day" with a swap, but also with a drop and a repeat.
+pub fn is_distinct(words: [Word], at: Size) -> Bool {
+  nearby = words[max(at - 2, 0)..min(at + 3, words.size)]
+  words[at].text.char_list().any(c => is_spelled(c))
+    and nearby.count(word => word.id == words[at].id) == 1
+}

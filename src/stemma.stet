@@ -21,6 +21,7 @@ pub type Stemma { pub readonly manuscripts: List<Manuscript> }
 // The original survives and is faultless, and each copy comes after its parent.
 pub spec fn is_tree(tree: [Manuscript]) -> Bool {
   tree.size > 0
+    and tree[original].parent == original
     and tree[original].mistakes.is_empty()
     and not tree[original].is_lost
     and every at in 1..tree.size { tree[at].parent < at }

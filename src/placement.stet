@@ -1,0 +1,73 @@
+// Chooses where in a passage the scribes go wrong.
+import random { Rng }
+import ./passage { Word }
+import ./scribe { Kind, Mistake }
+
+// Returns the most mistakes that fit in the passage.
+pub fn capacity(words: [Word]) -> Int { room_left(distinct_positions(words), []) }
+
+// Returns `count` mistakes that are clear of each other. The kinds take turns, as far as there's
+// room for swaps.
+pub fn choose(words: [Word], count: Size, edit rng: Rng) -> List<Mistake> {
+  require count <= capacity(words)
+
+  positions = distinct_positions(words)
+  kinds = rng.sample(Kind.all, Kind.all.size)
+  var chosen = List<Mistake>()
+  for turn in 0..count {
+    var candidates = possible_mistakes(positions)
+    rng.shuffle(edit candidates)
+
+    // Punctuation travels with its word, and a stray full stop would point straight at the mistake.
+    wanted = kinds[turn % kinds.size]
+    candidates.sort_by(mistake => (mistake.kind != wanted, touches_punctuation(words, mistake)))
+    next = candidates.first_where(
+      mistake => is_free(mistake, chosen)
+        and room_left(positions, chosen + [mistake]) >= count - turn - 1
+    ) else panic("the earlier mistakes left room for this one")
+    chosen.push(next)
+  }
+
+  chosen
+}
+
+fn distinct_positions(words: [Word]) -> List<Size> {
+  var positions = List<Size>()
+  for at in 0..words.size {
+    if passage.is_distinct(words, at) { positions.push(at) }
+  }
+
+  positions
+}
+
+fn possible_mistakes(positions: [Size]) -> List<Mistake> {
+  var mistakes = List<Mistake>()
+  for index, at in positions {
+    mistakes.append([Mistake { kind: :drop, at }, Mistake { kind: :repeat, at }])
+    if positions.get(index + 1) == at + 1 { mistakes.push(Mistake { kind: :swap, at }) }
+  }
+
+  mistakes
+}
+
+fn touches_punctuation(words: [Word], mistake: Mistake) -> Bool {
+  words[mistake.at..mistake.end()].any(word => word.has_punctuation())
+}
+
+fn is_free(mistake: Mistake, taken: [Mistake]) -> Bool {
+  taken.all(other => mistake.is_clear_of(other))
+}
+
+// Returns how many more mistakes fit beside those in `taken`. One-word mistakes, each as far to the
+// left as it can go, pack the tightest.
+fn room_left(positions: [Size], taken: [Mistake]) -> Int {
+  var room = 0, first_free = 0
+  for at in positions {
+    if at >= first_free and is_free(Mistake { kind: :drop, at }, taken) {
+      room += 1
+      first_free = at + 2
+    }
+  }
+
+  room
+}

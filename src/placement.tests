@@ -1,0 +1,30 @@
+test "a passage holds a mistake in every other distinct word" {
+  expect capacity([]) == 0
+  expect capacity(passage.split("a b c d e f")) == 3
+  expect capacity(passage.split("a b c d e f g")) == 4
+  expect capacity(passage.split("no no no no — never")) == 1
+}
+
+test "with room to spare, the kinds take turns and keep off punctuation" (seed: u32) {
+  words = passage.split("a b, c d e f. g h i j; k l m n, o p q r. s t u v, w x y z.")
+  var rng = random.new(seed)
+  mistakes = choose(words, 6, edit rng)
+  expect Kind.all.map(kind => mistakes.count(mistake => mistake.kind == kind)) == [2, 2, 2]
+  for mistake in mistakes {
+    expect words[mistake.at..mistake.end()].all(word => word.text.size == 1)
+  }
+}
+
+type Letter = Int where 0 <= it <= 9
+type Letters = List<Letter> where it.size <= 40
+
+test "any passage can be filled to its capacity" (letters: Letters, seed: u32) {
+  words = passage.split(letters.map(letter => "{letter}").join(" "))
+  var rng = random.new(seed)
+  mistakes = choose(words, capacity(words), edit rng).sorted_by(mistake => mistake.at)
+  expect mistakes.size == capacity(words)
+  for index, mistake in mistakes {
+    if index > 0 { expect mistakes[index - 1].end() < mistake.at }
+    for at in mistake.at..mistake.end() { expect passage.is_distinct(words, at) }
+  }
+}

@@ -21,10 +21,8 @@ pub fn choose(words: [Word], count: Size, edit rng: Rng) -> List<Mistake> {
     // Punctuation travels with its word, and a stray full stop would point straight at the mistake.
     wanted = kinds[turn % kinds.size]
     candidates.sort_by(mistake => (mistake.kind != wanted, touches_punctuation(words, mistake)))
-    next = candidates.first_where(
-      mistake => is_free(mistake, chosen)
-        and room_left(positions, chosen + [mistake]) >= count - turn - 1
-    ) else panic("the earlier mistakes left room for this one")
+    next = candidates.first_where(mistake => fits(mistake, chosen, positions, count - turn - 1))
+      else panic("the earlier mistakes left room for this one")
     chosen.push(next)
   }
 
@@ -56,6 +54,11 @@ fn touches_punctuation(words: [Word], mistake: Mistake) -> Bool {
 
 fn is_free(mistake: Mistake, taken: [Mistake]) -> Bool {
   taken.all(other => mistake.is_clear_of(other))
+}
+
+// Whether `mistake` can join those in `taken`, and leave room for `remaining` more.
+fn fits(mistake: Mistake, taken: [Mistake], positions: [Size], remaining: Int) -> Bool {
+  is_free(mistake, taken) and room_left(positions, taken + [mistake]) >= remaining
 }
 
 // Returns how many more mistakes fit beside those in `taken`. One-word mistakes, each as far to the

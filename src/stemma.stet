@@ -144,3 +144,14 @@ pub fn Stemma.own_mistakes(self, at: Size) -> List<Mistake> {
   inherited = @manuscripts[@manuscripts[at].parent].mistakes
   @manuscripts[at].mistakes.filter(mistake => not inherited.has(mistake))
 }
+
+// Returns the length of the longest line of copies that descends from this manuscript.
+pub fn Stemma.generations_below(self, at: Size) -> Int {
+  @children(at).map(child => 1 + @generations_below(child)).max() else 0
+}
+
+// Returns how many lines of descent end at or below this manuscript.
+pub fn Stemma.breadth(self, at: Size) -> Int {
+  children = @children(at)
+  if children.is_empty() { 1 } else { children.sum(child => @breadth(child)) }
+}

@@ -48,3 +48,9 @@ test "a scribe has to make a new mistake, clear of all the others" {
   expect not is_accepted([drop(9)])
   expect not is_accepted([drop(10), drop(11)])
 }
+
+test "the size of the tree below each manuscript" {
+  tree = sample()
+  expect [0, 1, 2, 3, 4].map(at => tree.generations_below(at)) == [3, 2, 0, 1, 0]
+  expect [0, 1, 2, 3, 4].map(at => tree.breadth(at)) == [2, 2, 1, 1, 1]
+}

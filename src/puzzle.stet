@@ -1,0 +1,130 @@
+// Makes a puzzle, by passing a passage down a random family of scribes.
+import random { Rng }
+import ./passage { Word }
+import ./placement
+import ./readings
+import ./scribe { Mistake }
+import ./stemma { Stemma, original }
+
+// `copies` counts the lost one too. A short passage gets fewer `mistakes`, down to one a copy.
+pub table Level | copies: Size | mistakes: Size | has_lost_copy: Bool {
+  easy          | 4            | 4              | false
+  medium        | 6            | 8              | false
+  hard          | 7            | 10             | true
+  expert        | 9            | 14             | true
+}
+
+// These keep a tree small enough to draw on one page.
+const max_generations = 4
+const max_childless_copies = 4
+
+const max_attempts = 200
+const survivor_letters = "ABCDEFGH"
+pub const original_letter: Char = 'O'
+pub const lost_letter: Char = 'X'
+
+pub type Puzzle {
+  pub readonly level: Level,
+  pub readonly seed: Int,
+  pub readonly words: List<Word>,
+  pub readonly tree: Stemma,
+  pub readonly letters: List<Char>,  // The name of each of the tree's manuscripts.
+}
+
+pub type Refusal = too_short(room: Int) | too_repetitive
+
+pub fn make(text: Str, level: Level, seed: Int) -> Puzzle {
+  claim if succeeds { is_legible(result.words, result.tree) }
+
+  words = passage.split(text)
+  room = placement.capacity(words)
+  if room < level.copies { fail Refusal.too_short(room) }
+
+  // A passage that's more than half full has little room for swaps, and is hard to read.
+  count = (room / 2).clamp(level.copies, level.mistakes)
+  var rng = random.new(seed)
+  for _ in 0..max_attempts {
+    mistakes = placement.choose(words, count, edit rng)
+    tree = grow_tree(level, mistakes, edit rng)
+    if is_legible(words, tree) {
+      letters = deal_letters(tree, edit rng)
+      return Puzzle { level, seed, words, tree, letters }
+    }
+  }
+
+  fail Refusal.too_repetitive
+}
+
+// Whether each manuscript's text can be explained by just one set of mistakes. In a passage that
+// repeats itself, even mistakes that are far apart can add up to look like others.
+fn is_legible(words: [Word], tree: Stemma) -> Bool {
+  ids = words.map(word => word.id)
+  for manuscript in tree.manuscripts {
+    copied = scribe.transcribe(manuscript.mistakes, 0, words.size).map(position => ids[position])
+    if readings.count(ids, copied) is not :one { return false }
+  }
+
+  true
+}
+
+// Draws trees until one suits the level. At every level, that takes only a few tries.
+fn grow_tree(level: Level, mistakes: [Mistake], edit rng: Rng) -> Stemma {
+  loop {
+    var tree = Stemma.new()
+    for own in deal_mistakes(mistakes, level.copies, edit rng) {
+      // allow(slow-guard): it compares a few dozen mistakes at most
+      tree.add_copy(rng.below(tree.manuscripts.size), own)
+    }
+
+    if not is_well_shaped(tree) { continue }
+    if not level.has_lost_copy { return tree }
+
+    lost = rng.between(1, level.copies)
+    if tree.may_withhold(lost) {
+      tree.withhold(lost)
+      return tree
+    }
+  }
+}
+
+// A single line of copies is dull, and so is a tree in which nobody inherits anything.
+fn is_well_shaped(tree: Stemma) -> Bool {
+  2 <= tree.generations_below(original) <= max_generations
+    and 2 <= tree.breadth(original) <= max_childless_copies
+}
+
+// Shares the mistakes among the scribes, as evenly as they go.
+fn deal_mistakes(mistakes: [Mistake], scribes: Size, edit rng: Rng) -> List<List<Mistake>> {
+  var shares = List.filled(scribes, List<Mistake>())
+  for turn, mistake in rng.sample(mistakes, mistakes.size) { shares[turn % scribes].push(mistake) }
+  rng.shuffle(edit shares)
+  shares
+}
+
+// The survivors' letters are shuffled, or their order would show which copies are the older ones.
+fn deal_letters(tree: Stemma, edit rng: Rng) -> List<Char> {
+  copies = tree.manuscripts[1..]
+  var unused = survivor_letters[..copies.count(each => not each.is_lost)].char_list()
+  rng.shuffle(edit unused)
+
+  var letters: List<Char> = [original_letter]
+  for each in copies {
+    letters.push(if each.is_lost { lost_letter } else { unused.remove(0) })
+  }
+
+  letters
+}
+
+// Returns the positions of the surviving copies, in the order of their letters.
+pub fn Puzzle.survivors(self) -> List<Size> {
+  claim every at: Size {
+    result.has(at) == (0 < at < @tree.manuscripts.size and not @tree.manuscripts[at].is_lost)
+  }
+
+  var survivors = List<Size>()
+  for at in 1..@tree.manuscripts.size {
+    if not @tree.manuscripts[at].is_lost { survivors.push(at) }
+  }
+
+  survivors.sorted_by(at => @letters[at])
+}

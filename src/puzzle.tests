@@ -1,0 +1,52 @@
+const alice: Str = embed "../passages/alice.txt"
+
+fn mistake_count(puzzle: Puzzle) -> Int {
+  Set.of(puzzle.tree.manuscripts.flat_map(manuscript => manuscript.mistakes)).size
+}
+
+fn surviving_letters(puzzle: Puzzle) -> Text {
+  puzzle.survivors().map(at => "{puzzle.letters[at]}").join("")
+}
+
+test "each level has its copies, its mistakes and its lost copy" (level: Level, seed: u32) {
+  puzzle = make(alice, level, seed)
+  lost = puzzle.tree.manuscripts.count(manuscript => manuscript.is_lost)
+  expected: (Text, Int, Int) = match level {
+    :easy => ("ABCD", 4, 0)
+    :medium => ("ABCDEF", 8, 0)
+    :hard => ("ABCDEF", 10, 1)
+    :expert => ("ABCDEFGH", 14, 1)
+  }
+
+  expect (surviving_letters(puzzle), mistake_count(puzzle), lost) == expected
+}
+
+test "the shortest passage works with any seed, and one word less with none" (
+  level: Level,
+  seed: u32,
+) {
+  words = List.filled_by(2 * level.copies - 1, at => "w{at}")
+  expect mistake_count(make(words.join(" "), level, seed)) == level.copies
+  expect make(words[1..].join(" "), level, seed) fails :too_short(_)
+}
+
+expect make("", :easy, 1) fails :too_short(0)
+expect make("la ".repeat(50), :easy, 1) fails :too_short(0)
+
+test "a passage that repeats a phrase still makes a puzzle" {
+  _ = make("row your boat ".repeat(each(6, 20)), each(Level.all), each(0..5))
+}
+
+test "mistakes that are apart but look like others aren't legible" {
+  // "a b c a b c" loses its first b and its last a and c. "a c b" could also be "a b c" swapped.
+  var tree = Stemma.new()
+  tree.add_copy(original, [1, 3, 5].map(at => Mistake { kind: :drop, at }))
+  expect not is_legible(passage.split("a b c a b c"), tree)
+  expect is_legible(passage.split("a b c d e f"), tree)
+}
+
+test "the oldest copy is as likely to have one letter as another" {
+  var times = Map<Char, Int>()
+  for seed in 0..400 { times.increment(make(alice, :easy, seed).letters[1]) }
+  expect times.size == 4 and times.all((_, count) => 70 <= count <= 130)
+}

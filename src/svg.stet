@@ -1,0 +1,138 @@
+// Text and pages in SVG. A unit is a quarter of a millimeter.
+import markup
+import unicode
+import unicode/wrapping
+
+const page_width = 840
+const page_height = 1188
+const margin = 48
+const footer_height = 16
+const block_gap = 16
+pub const content_width = page_width - 2 * margin
+
+pub const ink = "#33261a"
+pub const faded_ink = "#7d6b52"
+pub const red = "#a3281c"
+pub const parchment = "#f7ecd0"
+
+pub type Anchor = start | middle | end
+
+pub data Style {
+  size: Int = 16,
+  color: Str = ink,
+  anchor: Anchor = :start,
+  is_right_to_left: Bool = false,
+  max_width: Int = content_width,  // Wider text is squeezed to fit.
+}
+
+// A strip of a page, drawn with its top left corner at 0, 0. It's never split between pages.
+pub data Block { height: Int, shapes: List<Html> }
+
+// Estimates the width of text in Times, erring on the wide side.
+pub fn text_width(text: Str, size: Int) -> Int {
+  (text.char_list().sum(c => percent_of_em(c)) * size).ceil_div(100)
+}
+
+fn percent_of_em(c: Char) -> Int {
+  match c {
+    ' ' | ',' | '.' => 25
+    'i' | 'j' | 'l' | 't' | ':' | ';' | '\'' => 28
+    'f' | 'r' | 'I' | '!' | '-' | '(' | ')' | '‘' | '’' => 34
+    'a' | 'c' | 'e' | 's' | 'z' | '?' | '"' | '“' | '”' => 45
+    'm' | 'w' | '&' => 78
+    'M' | 'W' | '—' | '…' | '@' | '%' => 100
+    'a'..='z' | '0'..='9' => 50
+    else => if unicode.is_upper(c) { 75 } else { 56 * unicode.char_width(c) }
+  }
+}
+
+pub fn text(x: Int, y: Int, words: Str, style: Style) -> Html {
+  marked_text(x, y, "{words}", text_width(words, style.size), style)
+}
+
+// Like `text`, for words with markup among them, whose natural width is `width`.
+pub fn marked_text(x: Int, y: Int, words: Html, width: Int, style: Style) -> Html {
+  squeezed: Int? = if width > style.max_width { style.max_width } else { none }
+  direction = if style.is_right_to_left { "rtl" } else { "ltr" }
+  """
+    <text x="{x}" y="{y}" font-size="{style.size}" fill="{style.color}" direction="{direction}"
+      text-anchor="{style.anchor.name}" textLength="{squeezed}"
+      lengthAdjust="spacingAndGlyphs">{words}</text>
+    """
+}
+
+// Returns a paragraph that's wrapped at the style's `max_width`.
+pub fn paragraph(words: Str, style: Style) -> Block {
+  leading = style.size * 4 / 3
+  lines = wrapping.at_spaces(words, F64(style.max_width), part => F64(text_width(part, style.size)))
+  shapes = List.filled_by(lines.size, row => text(0, style.size + row * leading, lines[row], style))
+  Block { height: lines.size * leading, shapes }
+}
+
+pub fn line(x1: Int, y1: Int, x2: Int, y2: Int, color: Str) -> Html {
+  "<line x1='{x1}' y1='{y1}' x2='{x2}' y2='{y2}' stroke='{color}'/>"
+}
+
+pub fn moved(x: Int, y: Int, shapes: List<Html>) -> Html {
+  "<g transform='translate({x} {y})'>{shapes}</g>"
+}
+
+// Joins blocks from top to bottom.
+pub fn stack(blocks: [Block], gap: Int = block_gap) -> Block {
+  var stacked = Block { height: 0, shapes: [] }
+  for index, block in blocks {
+    if index > 0 { stacked.height += gap }
+    stacked.shapes.push(moved(0, stacked.height, block.shapes))
+    stacked.height += block.height
+  }
+
+  stacked
+}
+
+pub fn heading(title: Str, subtitle: Str) -> Block {
+  shapes: List<Html> = [
+    text(content_width / 2, 30, title, Style { size: 36, color: red, anchor: :middle }),
+    text(content_width / 2, 58, subtitle, Style { size: 18, anchor: :middle }),
+    line(0, 72, content_width, 72, red),
+  ]
+
+  Block { height: 72, shapes }
+}
+
+// Fills A4 pages with the blocks, and returns each page's SVG file. A block that's too tall for a
+// page gets a taller page to itself.
+pub fn pages(blocks: [Block], footer: Str) -> List<Text> {
+  room = page_height - 2 * margin - footer_height
+  var groups = List<List<Block>>(), used = 0
+  for block in blocks {
+    if groups.is_empty() or used + block.height > room {
+      groups.push([])
+      used = 0
+    }
+
+    groups[groups.size - 1].push(block)
+    used += block.height + block_gap
+  }
+
+  List.filled_by(
+    groups.size,
+    at => page(stack(groups[at]), "{footer} · page {at + 1} of {groups.size}"),
+  )
+}
+
+fn page(content: Block, footer: Str) -> Text {
+  height = max(page_height, content.height + 2 * margin + footer_height).round_up(4)
+  footer_style = Style { size: 12, color: faded_ink, anchor: :middle }
+  document: Html = """
+    <svg xmlns="http://www.w3.org/2000/svg" width="{page_width / 4}mm" height="{height / 4}mm"
+      viewBox="0 0 {page_width} {height}"
+      font-family="'Times New Roman', 'Liberation Serif', Times, serif">
+    <rect width="{page_width}" height="{height}" fill="white"/>
+    {moved(margin, margin, content.shapes)}
+    {text(page_width / 2, height - margin + 4, footer, footer_style)}
+    </svg>
+
+    """
+
+  document.xml()
+}

@@ -1,0 +1,25 @@
+fn blank(height: Int) -> Block { Block { height, shapes: [] } }
+
+test "text is escaped" {
+  expect text(0, 0, "<b> & co", Style {}).xml().ends_with(">&lt;b&gt; &amp; co</text>")
+}
+
+test "only text that's too wide is squeezed" {
+  narrow = Style { max_width: 50 }
+  expect text(0, 0, "honorificabilitudinitatibus", narrow).xml().contains("textLength=\"50\"")
+  expect not text(0, 0, "honor", narrow).xml().contains("textLength")
+}
+
+expect paragraph("moon moon moon", Style { size: 15, max_width: 80 }).height == 2 * 20
+
+test "a block that doesn't fit starts a new page" {
+  expect pages([blank(530), blank(530)], "Sheet").size == 1
+  two = pages([blank(530), blank(531)], "Sheet")
+  expect two.size == 2 and two[1].contains(">Sheet · page 2 of 2<")
+  expect two.all(page => page.contains("width=\"210mm\" height=\"297mm\""))
+}
+
+test "a page grows to hold a very tall block" {
+  tall = pages([blank(10), blank(1888), blank(10)], "")
+  expect tall.map(page => page.contains("height=\"500mm\"")) == [false, true, false]
+}

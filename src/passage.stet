@@ -42,3 +42,12 @@ pub fn is_distinct(words: [Word], at: Size) -> Bool {
   words[at].text.char_list().any(c => is_spelled(c))
     and nearby.count(word => word.id == words[at].id) == 1
 }
+
+// Whether most of the words are in a script that runs from right to left.
+pub fn is_right_to_left(words: [Word]) -> Bool {
+  2 * words.count(word => word.text.char_list().any(c => runs_right_to_left(c))) > words.size
+}
+
+fn runs_right_to_left(c: Char) -> Bool {
+  unicode.script(c) is :arabic | :hebrew | :syriac | :thaana | :nko | :samaritan | :mandaic | :adlam
+}

@@ -30,3 +30,8 @@ test "a word with a twin nearby isn't distinct, and nor is a dash" {
 }
 
 expect split("so so, it's").map(word => word.has_punctuation()) == [false, true, true]
+
+test "a passage runs the way that most of its words do" {
+  expect is_right_to_left(split("בראשית ברא (Genesis)"))
+  expect not is_right_to_left(split("בראשית is the first word"))
+}

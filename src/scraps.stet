@@ -1,0 +1,123 @@
+// Draws the manuscripts. Scribes copy line for line, so a visitor can compare a line at a time.
+import markup
+import random { Rng }
+import ./passage
+import ./puzzle { Puzzle }
+import ./scribe { Mistake }
+import ./stemma { original }
+import ./svg { Block, Style }
+
+pub const width = 364
+const text_left = 62
+const text_width = 284
+const text_size = 16
+const leading = 21
+const padding = 20
+
+// The original's words `from..to`.
+pub data Line { from: Size, to: Size }
+
+// Breaks the passage into lines that fit on every scrap.
+pub fn break_lines(puzzle: Puzzle) -> List<Line> {
+  var lines = List<Line>(), line = Line { from: 0, to: 0 }
+  while line.to < puzzle.words.size {
+    // Swapped words stay on one line, or they'd look like two mistakes.
+    swapped = Mistake { kind: :swap, at: line.to }
+    step = if puzzle.tree.manuscripts.any(each => each.mistakes.has(swapped)) { 2 } else { 1 }
+    if line.from < line.to and not fits(puzzle, Line { ..line, to: line.to + step }) {
+      lines.push(line)
+      line.from = line.to
+    }
+
+    line.to += step
+  }
+
+  lines + [line]
+}
+
+fn fits(puzzle: Puzzle, line: Line) -> Bool {
+  puzzle.tree.manuscripts.all(
+    each => svg.text_width(wording(puzzle, each.mistakes, line), text_size) <= text_width
+  )
+}
+
+fn wording(puzzle: Puzzle, mistakes: [Mistake], line: Line) -> Text {
+  scribe.transcribe(mistakes, line.from, line.to).map(at => puzzle.words[at].text).join(" ")
+}
+
+// Draws the manuscript at this position in the tree.
+pub fn draw(puzzle: Puzzle, lines: [Line], at: Size) -> Block {
+  letter = puzzle.letters[at]
+  height = max(lines.size, 2) * leading + 2 * padding
+
+  // The wear depends on just the letter, so it's no clue to a copy's age.
+  var rng = random.stream(puzzle.seed, Int(letter))
+  var shapes = if at == original { framed_leaf(height) } else { torn_leaf(height, edit rng) }
+  shapes.push(svg.text(28, padding + 22, "{letter}", Style {
+    size: 30,
+    color: svg.red,
+    anchor: :middle,
+  }))
+
+  is_right_to_left = passage.is_right_to_left(puzzle.words)
+  x = if is_right_to_left { text_left + text_width } else { text_left }
+  number_style = Style { size: 10, color: svg.faded_ink, anchor: :end }
+  text_style = Style { size: text_size, is_right_to_left, max_width: text_width }
+  for row, line in lines {
+    y = padding + text_size + row * leading
+    shapes.push(svg.text(text_left - 8, y, "{row + 1}", number_style))
+    shapes.push(
+      svg.text(x, y, wording(puzzle, puzzle.tree.manuscripts[at].mistakes, line), text_style)
+    )
+  }
+
+  Block { height, shapes: ["<g class='manuscript'>{shapes}</g>\n"] }
+}
+
+fn framed_leaf(height: Int) -> List<Html> {
+  [
+    "<rect width='{width}' height='{height}' fill='#fffaec' stroke='{svg.red}' stroke-width='2'/>",
+    "<rect x='5' y='5' width='{width - 10}' height='{height - 10}' fill='none' stroke='#c49a3a'/>",
+  ]
+}
+
+const tints = ["#f7ecd0", "#f3e4c1", "#f5e9d4", "#f2e6c8", "#f8e9c6"]
+
+fn torn_leaf(height: Int, edit rng: Rng) -> List<Html> {
+  outline = torn_outline(height, edit rng).map(((x, y)) => "{x},{y}").join(" ")
+  var shapes: List<Html> = [
+    "<polygon points='{outline}' transform='translate(2 3)' fill='#ddd6c8'/>",
+    "<polygon points='{outline}' fill='{tints[rng.below(tints.size)]}' stroke='#b0945f'/>",
+  ]
+
+  for _ in 0..14 {
+    (x, y) = (rng.between(padding, width - padding), rng.between(padding, height - padding))
+    shapes.push("<circle cx='{x}' cy='{y}' r='{rng.between(1, 7)}' fill='#a9782c' opacity='0.09'/>")
+  }
+
+  shapes
+}
+
+// Returns the corners of a ragged edge, clockwise from the top left.
+fn torn_outline(height: Int, edit rng: Rng) -> List<(Int, Int)> {
+  top = tear(width, edit rng)
+  right = tear(height, edit rng).map(((along, depth)) => (width - depth, along))
+  bottom = tear(width, edit rng).map(((along, depth)) => (width - along, height - depth))
+  left = tear(height, edit rng).map(((along, depth)) => (depth, height - along))
+  top + right + bottom + left
+}
+
+const deepest_tear = 12  // It never reaches the writing.
+
+// Returns points on one side, each as its distance along that side and its depth into the leaf.
+fn tear(length: Int, edit rng: Rng) -> List<(Int, Int)> {
+  var points = List<(Int, Int)>(), along = deepest_tear, depth = rng.between(1, 5)
+  while along < length - deepest_tear {
+    is_notch = rng.chance(0.04)
+    points.push((along, if is_notch { deepest_tear } else { depth }))
+    along += rng.between(3, 10)
+    depth = (depth + rng.between(-2, 2)).clamp(0, 8)
+  }
+
+  points
+}

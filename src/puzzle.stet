@@ -128,3 +128,6 @@ pub fn Puzzle.survivors(self) -> List<Size> {
 
   survivors.sorted_by(at => @letters[at])
 }
+
+// This is printed on every page, so that a key can be matched to its sheet.
+pub fn Puzzle.label(self) -> Text { "{@level.name} · seed {@seed}" }

@@ -155,3 +155,8 @@ pub fn Stemma.breadth(self, at: Size) -> Int {
   children = @children(at)
   if children.is_empty() { 1 } else { children.sum(child => @breadth(child)) }
 }
+
+// Returns each of the tree's mistakes once, in the order of the passage.
+pub fn Stemma.all_mistakes(self) -> List<Mistake> {
+  Set.of(@manuscripts.flat_map(each => each.mistakes)).keys().sorted_by(mistake => mistake.at)
+}

@@ -54,3 +54,5 @@ test "the size of the tree below each manuscript" {
   expect [0, 1, 2, 3, 4].map(at => tree.generations_below(at)) == [3, 2, 0, 1, 0]
   expect [0, 1, 2, 3, 4].map(at => tree.breadth(at)) == [2, 2, 1, 1, 1]
 }
+
+expect sample().all_mistakes() == [0, 2, 4, 6, 8].map(at => drop(at))

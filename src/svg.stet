@@ -12,6 +12,7 @@ pub const content_width = page_width - 2 * margin
 
 pub const ink = "#33261a"
 pub const faded_ink = "#7d6b52"
+pub const pale_ink = "#c4b69c"
 pub const red = "#a3281c"
 pub const parchment = "#f7ecd0"
 
@@ -97,6 +98,26 @@ pub fn heading(title: Str, subtitle: Str) -> Block {
   ]
 
   Block { height: 72, shapes }
+}
+
+pub fn section(title: Str, introduction: Str, body: Block) -> Block {
+  opening = [
+    paragraph(title, Style { size: 21, color: red }),
+    paragraph(introduction, Style { size: 15 }),
+  ]
+  stack([stack(opening, gap: 2), body], gap: 10)
+}
+
+pub const roundel_radius = 19
+
+// Draws a letter in a circle, which stands for a manuscript in a tree.
+pub fn roundel(x: Int, y: Int, letter: Char, is_dashed: Bool = false) -> Html {
+  (fill, dashes) = if is_dashed { ("white", "5 4") } else { (parchment, "none") }
+  """
+    <circle cx="{x}" cy="{y}" r="{roundel_radius}" fill="{fill}" stroke="{ink}" stroke-width="2"
+      stroke-dasharray="{dashes}"/>
+    {text(x, y + 8, "{letter}", Style { size: 24, color: red, anchor: :middle })}
+    """
 }
 
 // Fills A4 pages with the blocks, and returns each page's SVG file. A block that's too tall for a

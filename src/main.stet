@@ -3,6 +3,7 @@ import cli
 import file_trees
 import io
 import system
+import ./key
 import ./puzzle { Level, Refusal }
 import ./sheet
 
@@ -69,6 +70,7 @@ fn run(options: Options) {
   }
 
   pages = numbered("sheet", sheet.pages(made, options.title))
+    + numbered("key", key.pages(made, options.title))
   save(options.out.path(), pages) catch e {
     advice = if e.code == "exists" { ". Give --out a new or empty folder" } else { "" }
     fail Failure { exit_code: not_saved, message: "can't save {options.out.text()}: {e}{advice}" }

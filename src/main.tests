@@ -9,8 +9,10 @@ fn with_tool(scene: fn()) {
 
 test "the same passage and seed make the same pages, from a file or a pipe" with scenarios {
   with_tool(() => {
-    expect run_command("in -o a --level easy --seed 7")
-      == CommandResult { stdout: "Saved sheet-1.svg, sheet-2.svg in a (easy · seed 7)\n" }
+    expect run_command("in -o a --level easy --seed 7") == CommandResult {
+      stdout: "Saved sheet-1.svg, sheet-2.svg, key-1.svg in a (easy · seed 7)\n",
+    }
+
     expect run_command("-o b --level easy --seed 7", input: books).exit_code == 0
     expect run_command("in -o c --level easy --seed 8").exit_code == 0
     expect read_file("a/sheet-1.svg") == read_file("b/sheet-1.svg")

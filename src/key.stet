@@ -1,0 +1,96 @@
+// The librarian's pages, which draw the tree with each mistake on its branch.
+import markup
+import ./captions { Caption }
+import ./puzzle { Puzzle }
+import ./stemma { original }
+import ./svg { Block, Style, content_width, roundel_radius }
+
+const card_width = 176
+const card_height = 42
+const card_gap = 4
+const stem = 14  // The length of bare line beside a roundel, a fork or a card.
+
+pub fn pages(puzzle: Puzzle, title: Str) -> List<Text> {
+  mistakes = captions.of(puzzle)
+  introduction = "Each mistake is on the branch where it was made, and is handed down from there."
+  var blocks: List<Block> = [
+    svg.heading("Who Copied Whose Manuscript: The Key", title),
+    svg.section("The family tree", introduction, draw_tree(puzzle, mistakes)),
+  ]
+
+  svg.pages(blocks, "Key · {puzzle.label()}")
+}
+
+// The space for a manuscript and its descendants. Its roundel is in the middle, at height `y`.
+data Place { left: Int, width: Int, y: Int }
+
+fn Place.x(self) -> Int { @left + @width / 2 }
+
+// Gives each line of descent a column of its own, so that no two branches can cross.
+fn lay_out(puzzle: Puzzle) -> List<Place> {
+  tree = puzzle.tree
+  column_width = content_width / tree.breadth(original)
+  var places =
+    List.filled(tree.manuscripts.size, Place { left: 0, width: content_width, y: roundel_radius })
+  for parent in 0..places.size {
+    var left = places[parent].left
+    for child in tree.children(parent) {
+      width = tree.breadth(child) * column_width
+      cards = tree.own_mistakes(child).size * (card_height + card_gap) - card_gap
+      places[child] = Place {
+        left,
+        width,
+        y: places[parent].y + 2 * roundel_radius + 3 * stem + cards,
+      }
+
+      left += width
+    }
+  }
+
+  places
+}
+
+fn draw_tree(puzzle: Puzzle, mistakes: [Caption]) -> Block {
+  places = lay_out(puzzle)
+  var drawing = Block { height: 0, shapes: [] }
+  for at, manuscript in puzzle.tree.manuscripts {
+    place = places[at]
+    if at != original {
+      own = puzzle.tree.own_mistakes(at)
+      made_here = mistakes.filter(caption => own.has(caption.mistake))
+      drawing.shapes.push(draw_branch(places[manuscript.parent], place, made_here))
+    }
+
+    roundel = svg.roundel(place.x(), place.y, puzzle.letters[at], is_dashed: manuscript.is_lost)
+    drawing.shapes.push("<g class='node'>{roundel}</g>\n")
+    drawing.height = max(drawing.height, place.y + roundel_radius)
+  }
+
+  drawing
+}
+
+fn draw_branch(from: Place, to: Place, mistakes: [Caption]) -> Html {
+  (top, bottom) = (from.y + roundel_radius, to.y - roundel_radius)
+  fork = top + stem
+  points = "{from.x()},{top} {from.x()},{fork} {to.x()},{fork} {to.x()},{bottom}"
+  cards = List.filled_by(
+    mistakes.size,
+    row => draw_card(to.x(), fork + stem + row * (card_height + card_gap), mistakes[row]),
+  )
+
+  """
+    <g class="branch"><polyline points="{points}" fill="none" stroke="{svg.ink}" stroke-width="2"
+      stroke-linejoin="round"/>{cards}</g>
+    """
+}
+
+fn draw_card(x: Int, top: Int, caption: Caption) -> Html {
+  label = "{caption.number} · {caption.mistake.kind.verb} in line {caption.line}"
+  style = Style { size: 15, anchor: :middle, max_width: card_width - 10 }
+  """
+    <g class="mistake"><rect x="{x - card_width / 2}" y="{top}" width="{card_width}"
+      height="{card_height}" rx="5" fill="#fffaec" stroke="{svg.pale_ink}"/>
+    {svg.text(x, top + 15, label, Style { ..style, size: 13, color: svg.faded_ink })}
+    {caption.quote(x, top + 33, style)}</g>
+    """
+}

@@ -1,0 +1,25 @@
+import ./puzzle as puzzles { Level }
+
+const alice: Str = embed "../passages/alice.txt"
+
+test "the whole tree is on the first page, with each mistake once" (level: Level, seed: u32) {
+  first = pages(puzzles.make(alice, level, seed), "")[0]
+  expect first.contains("height=\"297mm\"")
+  expect first.count("class='node'") == level.copies + 1
+  expect first.count("class=\"mistake\"") == level.mistakes
+}
+
+test "each branch has room for its cards, apart from its siblings" (level: Level, seed: u32) {
+  made = puzzles.make(alice, level, seed)
+  places = lay_out(made)
+  for at, place in places {
+    var free_from = place.left
+    for child in made.tree.children(at) {
+      expect places[child].left >= free_from and places[child].width >= card_width
+      expect places[child].y > place.y
+      free_from = places[child].left + places[child].width
+    }
+
+    expect free_from <= place.left + place.width
+  }
+}

@@ -43,7 +43,7 @@ fn instructions(puzzle: Puzzle) -> Block {
       + "copies, in no special order. Can you draw their family tree?",
     "Each scribe worked from just one manuscript, kept all its mistakes, and made at least one more "
       + "by dropping a word, repeating a word, or swapping two words that stood side by side. "
-      + "No two scribes made the same new mistake.",
+      + "No mistake arose twice, and no two involve the same spot.",
     losses,
   ]
 
@@ -58,11 +58,11 @@ fn table_to_fill(puzzle: Puzzle) -> Block {
 }
 
 fn room_to_draw(puzzle: Puzzle) -> Block {
-  var advice =
-    "Copies that share a mistake belong to one branch, and the fewer mistakes a copy has, "
-      + "the higher it sits on its branch."
+  var advice = "A copy descends from another if it has all of that one's mistakes. Join each "
+    + "copy to its nearest ancestor, and write its new mistakes on the branch."
   if puzzle.level.has_lost_copy {
-    advice += " To find {lost_letter}, look for two copies whose shared mistakes match no scrap exactly."
+    advice += " If two copies have some mistakes in common, but no scrap has exactly those, "
+      + "you've found {lost_letter}."
   }
 
   height = 380

@@ -39,6 +39,8 @@ pub fn of(puzzle: Puzzle) -> List<Caption> {
   captions
 }
 
+pub fn Caption.label(self) -> Text { "{@number} · {@mistake.kind.verb}" }
+
 // Draws the mistake in red between its neighbors. A dropped word is struck out.
 pub fn Caption.quote(self, x: Int, y: Int, style: Style) -> Html {
   decoration: Literal = if @mistake.kind is :drop { "line-through" } else { "underline" }

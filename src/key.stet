@@ -1,7 +1,8 @@
 // The librarian's pages, which draw the tree with each mistake on its branch.
 import markup
 import ./captions { Caption }
-import ./puzzle { Puzzle }
+import ./grid
+import ./puzzle { Puzzle, lost_letter }
 import ./stemma { original }
 import ./svg { Block, Style, content_width, roundel_radius }
 
@@ -18,7 +19,21 @@ pub fn pages(puzzle: Puzzle, title: Str) -> List<Text> {
     svg.section("The family tree", introduction, draw_tree(puzzle, mistakes)),
   ]
 
+  if puzzle.tree.manuscripts.find_where(each => each.is_lost) is some(lost) {
+    blocks.push(
+      svg.note("How we know that {lost_letter} existed", evidence(puzzle, lost, mistakes))
+    )
+  }
+
+  legend =
+    "A red dot marks the copy in which a mistake was made, and a ring each one that inherited it."
+  blocks.push(svg.section("Who has which mistake", legend, fill_grid(puzzle, mistakes)))
   svg.pages(blocks, "Key · {puzzle.label()}")
+}
+
+fn made_in(puzzle: Puzzle, at: Size, mistakes: [Caption]) -> List<Caption> {
+  own = puzzle.tree.own_mistakes(at)
+  mistakes.filter(caption => own.has(caption.mistake))
 }
 
 // The space for a manuscript and its descendants. Its roundel is in the middle, at height `y`.
@@ -56,8 +71,7 @@ fn draw_tree(puzzle: Puzzle, mistakes: [Caption]) -> Block {
   for at, manuscript in puzzle.tree.manuscripts {
     place = places[at]
     if at != original {
-      own = puzzle.tree.own_mistakes(at)
-      made_here = mistakes.filter(caption => own.has(caption.mistake))
+      made_here = made_in(puzzle, at, mistakes)
       drawing.shapes.push(draw_branch(places[manuscript.parent], place, made_here))
     }
 
@@ -85,7 +99,7 @@ fn draw_branch(from: Place, to: Place, mistakes: [Caption]) -> Html {
 }
 
 fn draw_card(x: Int, top: Int, caption: Caption) -> Html {
-  label = "{caption.number} · {caption.mistake.kind.verb} in line {caption.line}"
+  label = "{caption.label()} in line {caption.line}"
   style = Style { size: 15, anchor: :middle, max_width: card_width - 10 }
   """
     <g class="mistake"><rect x="{x - card_width / 2}" y="{top}" width="{card_width}"
@@ -93,4 +107,48 @@ fn draw_card(x: Int, top: Int, caption: Caption) -> Html {
     {svg.text(x, top + 15, label, Style { ..style, size: 13, color: svg.faded_ink })}
     {caption.quote(x, top + 33, style)}</g>
     """
+}
+
+fn evidence(puzzle: Puzzle, lost: Size, mistakes: [Caption]) -> Text {
+  witnesses = puzzle.tree.children(lost).map(child => "{puzzle.letters[child]}").sorted()
+  numbers = made_in(puzzle, lost, mistakes).map(caption => "{caption.number}")
+  noun = if numbers.size == 1 { "mistake" } else { "mistakes" }
+  parent = puzzle.letters[puzzle.tree.manuscripts[lost].parent]
+  "{listed(witnesses)} share {noun} {listed(numbers)}, which {parent} doesn't have. They can't have "
+    + "been copied from one another, since each has a mistake of its own. No mistake arises twice, "
+    + "so they must come from a copy of {parent} that's now lost."
+}
+
+fn listed(items: [Text]) -> Text {
+  last = items.size - 1
+  if last == 0 { items[0] } else { "{items[..last].join(", ")} and {items[last]}" }
+}
+
+fn fill_grid(puzzle: Puzzle, mistakes: [Caption]) -> Block {
+  var filled = grid.blank(puzzle)
+  for row, caption in mistakes {
+    filled.shapes.push(fill_row(puzzle, caption, grid.baseline(row)))
+  }
+
+  filled
+}
+
+fn fill_row(puzzle: Puzzle, caption: Caption, y: Int) -> Html {
+  style = Style { size: 15, anchor: :middle }
+  label_style = Style { size: 13, color: svg.faded_ink }
+  var shapes: List<Html> = [
+    svg.text(grid.line_column_width / 2, y, "{caption.line}", style),
+    svg.text(grid.line_column_width + 10, y, caption.label(), label_style),
+    caption.quote(270, y, Style { ..style, max_width: 250 }),
+  ]
+
+  survivors = puzzle.survivors()
+  for column, at in survivors {
+    if not puzzle.tree.manuscripts[at].mistakes.has(caption.mistake) { continue }
+    fill = if puzzle.tree.own_mistakes(at).has(caption.mistake) { svg.red } else { "none" }
+    x = grid.column_x(column, survivors.size)
+    shapes.push("<circle cx='{x}' cy='{y - 5}' r='6' fill='{fill}' stroke='{svg.ink}'/>")
+  }
+
+  "<g class='row'>{shapes}</g>\n"
 }

@@ -23,3 +23,13 @@ test "each branch has room for its cards, apart from its siblings" (level: Level
     expect free_from <= place.left + place.width
   }
 }
+
+test "the key says what proves the lost copy" {
+  made = puzzles.make(alice, :hard, 3)
+  lost = made.letters.find('X') else panic("a hard puzzle has a lost copy")
+  expect evidence(made, lost, captions.of(made))
+    .starts_with("B and F share mistakes 6 and 8, which D doesn't have.")
+}
+
+expect listed(["A"]) == "A"
+expect listed(["A", "B", "C"]) == "A, B and C"

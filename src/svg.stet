@@ -100,12 +100,13 @@ pub fn heading(title: Str, subtitle: Str) -> Block {
   Block { height: 72, shapes }
 }
 
+pub fn note(title: Str, words: Str) -> Block {
+  title_style = Style { size: 21, color: red }
+  stack([paragraph(title, title_style), paragraph(words, Style { size: 15 })], gap: 2)
+}
+
 pub fn section(title: Str, introduction: Str, body: Block) -> Block {
-  opening = [
-    paragraph(title, Style { size: 21, color: red }),
-    paragraph(introduction, Style { size: 15 }),
-  ]
-  stack([stack(opening, gap: 2), body], gap: 10)
+  stack([note(title, introduction), body], gap: 10)
 }
 
 pub const roundel_radius = 19

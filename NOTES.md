@@ -8,7 +8,7 @@
 ## Rules that must always hold
 1. Every copy has all the mistakes of every copy that it descends from, and at least one of its own.
 2. No mistake is made by two scribes.
-3. No mistake hides another, and each scrap can be read as only one set of mistakes.
+3. No mistake hides another, and no scrap can be explained without every one of its real mistakes.
 4. Only one tree fits the surviving texts.
 5. A copy is withheld only if at least two separate branches prove that it existed.
 6. The key is the answer to the sheet that it's saved with, and has each mistake on the branch where it was made.

@@ -55,13 +55,13 @@ pub fn make(text: Str, level: Level, seed: Int) -> Puzzle {
   fail Refusal.too_repetitive
 }
 
-// Whether each manuscript's text can be explained by just one set of mistakes. In a passage that
+// Whether each manuscript's text can only be explained by its real mistakes. In a passage that
 // repeats itself, even mistakes that are far apart can add up to look like others.
 fn is_legible(words: [Word], tree: Stemma) -> Bool {
   ids = words.map(word => word.id)
   for manuscript in tree.manuscripts {
     copied = scribe.transcribe(manuscript.mistakes, 0, words.size).map(position => ids[position])
-    if readings.count(ids, copied) is not :one { return false }
+    if not readings.all_include(ids, copied, manuscript.mistakes) { return false }
   }
 
   true

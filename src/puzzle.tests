@@ -37,6 +37,10 @@ test "a passage that repeats a phrase still makes a puzzle" {
   _ = make("row your boat ".repeat(each(6, 20)), each(Level.all), each(0..5))
 }
 
+test "a passage that has a doubled word still makes a puzzle" {
+  _ = make("{each("Row, row, row.", "She had had enough.")} {alice}", each(Level.all), 0)
+}
+
 test "mistakes that are apart but look like others aren't legible" {
   // "a b c a b c" loses its first b and its last a and c. "a c b" could also be "a b c" swapped.
   var tree = Stemma.new()

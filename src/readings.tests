@@ -1,30 +1,52 @@
 fn letters(text: Str) -> List<Int> { text.bytes.map(byte => Int(byte)) }
-fn of(original: Str, copied: Str) -> Readings { count(letters(original), letters(copied)) }
 
-test "mistakes among different words have one reading" {
-  expect of("abcdef", each("abcdef", "bcdef", "abcdeff", "abdcef", "bdceff", "")) == :one
+fn shows(original: Str, copied: Str, mistakes: [(Kind, Size)]) -> Bool {
+  all_include(
+    letters(original),
+    letters(copied),
+    mistakes.map(((kind, at)) => Mistake { kind, at }),
+  )
 }
 
-test "twins can be read in several ways" {
-  expect of("aab", "ab") == :several
-  expect of("aba", "baa") == :several
-  expect of("abcabc", "abc") == :several
+test "mistakes among different words can't be missed" {
+  expect shows("abcdef", "abcdef", [])
+  expect shows("abcdef", "bdceff", [(:drop, 0), (:swap, 2), (:repeat, 5)])
+  expect shows("ab", "", [(:drop, 0), (:drop, 1)])
+  expect not shows("abcdef", "bcdef", [(:drop, 1)])
+}
+
+test "a mistake in a twin can be read in another way" {
+  expect not shows("aab", "ab", [(:drop, 0)])
+  expect not shows("aba", "baa", [(:swap, 0)])
+  expect not shows("abcabc", "abc", [(:drop, 0), (:drop, 1), (:drop, 2)])
+}
+
+test "twins that were copied faithfully do no harm" {
+  expect shows("aabcd", "aabcd", [])
+  expect shows("aabcd", "aabd", [(:drop, 3)])
 }
 
 test "no mistake adds a word, triples one or moves one far" {
-  expect of("abc", each("abxc", "aaabc", "cab")) == :impossible
+  expect not shows("abc", each("abxc", "aaabc", "cab"), [])
 }
 
-// Lists what comes out for every way of copying `original`.
-fn every_copy(original: [Int]) -> List<List<Int>> {
-  word = original.first() else return [[]]
-  var copies = List<List<Int>>()
-  for rest in every_copy(original[1..]) {
-    copies.append([rest, [word] + rest, [word, word] + rest])
+data Attempt { text: List<Int> = [], mistakes: List<Mistake> = [] }
+
+fn Attempt.after(self, words: List<Int>, kind: Kind, at: Size) -> Attempt {
+  Attempt { text: words + @text, mistakes: @mistakes + [Mistake { kind, at }] }
+}
+
+// Lists every way of copying `original` from `at` on.
+fn every_copy(original: [Int], at: Size) -> List<Attempt> {
+  word = original.get(at) else return [Attempt {}]
+  var copies = List<Attempt>()
+  for rest in every_copy(original, at + 1) {
+    copies.push(Attempt { ..rest, text: [word] + rest.text })
+    copies.append([rest.after([], :drop, at), rest.after([word, word], :repeat, at)])
   }
 
-  if original.size >= 2 {
-    for rest in every_copy(original[2..]) { copies.push([original[1], word] + rest) }
+  if original.get(at + 1) is some(second) {
+    for rest in every_copy(original, at + 2) { copies.push(rest.after([second, word], :swap, at)) }
   }
 
   copies
@@ -35,14 +57,12 @@ type ShortText = List<Letter> where it.size <= 6
 
 test "agrees with trying every way to copy" (text: ShortText, other: ShortText, pick: u16) {
   original = text.map(letter => Int(letter))
-  copies = every_copy(original)
-  for copied in [copies[Int(pick) % copies.size], other.map(letter => Int(letter))] {
-    expected: Readings = match copies.count(made => made == copied) {
-      0 => :impossible
-      1 => :one
-      else => :several
-    }
-
-    expect count(original, copied) == expected
+  copies = every_copy(original, 0)
+  picked = copies[Int(pick) % copies.size]
+  for copied in [picked.text, other.map(letter => Int(letter))] {
+    found = copies.filter(made => made.text == copied)
+    expected = not found.is_empty()
+      and found.all(made => picked.mistakes.all(mistake => made.mistakes.has(mistake)))
+    expect all_include(original, copied, picked.mistakes) == expected
   }
 }

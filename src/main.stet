@@ -72,7 +72,13 @@ fn run(options: Options) {
   pages = numbered("sheet", sheet.pages(made, options.title))
     + numbered("key", key.pages(made, options.title))
   save(options.out.path(), pages) catch e {
-    advice = if e.code == "exists" { ". Give --out a new or empty folder" } else { "" }
+    advice = match e.code {
+      "exists" => ". Give --out a new or empty folder"
+      "invalid" => ". Give --out a path that ends in the folder's name"
+      "missing" => ". The folder above it has to exist"
+      else => ""
+    }
+
     fail Failure { exit_code: not_saved, message: "can't save {options.out.text()}: {e}{advice}" }
   }
 

@@ -29,6 +29,11 @@ diff -r new empty
 expect_exit 3 "$PROGRAM" in --out new --seed 2
 diff -r new empty
 
+expect_exit 3 "$PROGRAM" in --out .
+expect_text err "ends in the folder's name"
+expect_exit 3 "$PROGRAM" in --out no/such
+expect_text err 'The folder above it has to exist'
+
 expect_exit 1 "$PROGRAM" in --out short --level expert
 expect_text err 'room for 7 mistakes'
 

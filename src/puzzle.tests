@@ -54,3 +54,12 @@ test "the oldest copy is as likely to have one letter as another" {
   for seed in 0..400 { times.increment(make(alice, :easy, seed).letters[1]) }
   expect times.size == 4 and times.all((_, count) => 70 <= count <= 130)
 }
+
+test "any text makes a puzzle or is refused" (parts: List<Text>, level: Level, seed: Int) {
+  puzzle = make(parts.join(" "), level, seed) catch refusal {
+    expect refusal is :too_short(room) and room < level.copies
+    return
+  }
+
+  expect mistake_count(puzzle) >= level.copies
+}

@@ -42,3 +42,8 @@ expect_text err 'no such file or folder'
 
 expect_exit 0 "$PROGRAM" --help
 expect_text out usage
+
+# This is far longer than any passage that a visitor would read.
+seq 10000 > long
+expect_exit 0 "$PROGRAM" long --out large --level expert --seed 1
+expect_text large/sheet-1.svg '10000</text>'

@@ -12,4 +12,15 @@
 4. Only one tree fits the surviving texts.
 5. A copy is withheld only if at least two separate branches prove that it existed.
 6. The key is the answer to the sheet that it's saved with, and has each mistake on the branch where it was made.
-7. Nothing on the sheet but the texts gives the answer away.
+7. Nothing on the sheet but the texts shows who copied whom.
+
+## Other rules
+- The sheet says how many different mistakes there are, and whether a copy is lost. The original is O, and a lost copy is X.
+- Words are split at whitespace, so a language that's written without spaces needs them put in.
+- The passage's own line breaks aren't kept. Every copy breaks its lines where the original on the sheet does.
+- Capitals and punctuation travel with their word. Scribes keep off punctuated words where they can.
+- No mistake falls on a lone dash or symbol, or on a word that appears again within two words, whatever its capitals and punctuation. A passage that has those needs more than the fewest words.
+- A swap is of two neighboring words. A scribe makes one or two mistakes, and a short passage gets fewer, down to one each.
+- A tree has two to four generations of copies, and two to four copies that nobody copied.
+- A passage is refused as too repetitive after 200 tries that each break rule 3.
+- A passage that's mostly in a right-to-left script is set from right to left.

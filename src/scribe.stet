@@ -14,7 +14,11 @@ pub fn Mistake.end(self) -> Int { @at + @kind.width }
 pub fn Mistake.covers(self, position: Size) -> Bool { @at <= position < @end() }
 
 // Whether at least one word lies between the two.
-pub fn Mistake.is_clear_of(self, other: Mistake) -> Bool { @end() < other.at or other.end() < @at }
+pub fn Mistake.is_clear_of(self, other: Mistake) -> Bool {
+  claim result == (max(@at, other.at) - min(@end(), other.end()) >= 1)
+
+  @end() < other.at or other.end() < @at
+}
 
 // Returns the positions of the words that a copy has in place of the original's word at `position`.
 pub fn written_at(mistakes: [Mistake], position: Size) -> List<Int> {

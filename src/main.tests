@@ -37,6 +37,11 @@ test "input that can't make a puzzle is refused, and nothing is saved" with scen
         + "Each takes about two words, with spaces between them\n",
     }
 
+    expect run_command("-o a", input: "la la di ".repeat(6) + "la la") == CommandResult {
+      exit_code: 1,
+      stderr: "scribes: the passage repeats itself too much for its mistakes to be told apart\n",
+    }
+
     expect run_command("x -o a")
       == CommandResult { exit_code: 2, stderr: "scribes: \"x\": no such file or folder\n" }
     expect run_command("-o a", input: ['a', each(0xff, 0)])

@@ -41,6 +41,13 @@ test "a passage that has a doubled word still makes a puzzle" {
   _ = make("{each("Row, row, row.", "She had had enough.")} {alice}", each(Level.all), 0)
 }
 
+test "a passage in which no drop could be traced is too repetitive" {
+  // Only a "di" can go wrong. But "la di la la di" without its first "di" could instead have lost
+  // its second, with a repeat, a swap and a drop moving the first one along.
+  refrain = "la la di ".repeat(10) + "la la"
+  expect make(refrain, each(Level.all), each(0..3)) fails :too_repetitive
+}
+
 test "mistakes that are apart but look like others aren't legible" {
   // "a b c a b c" loses its first b and its last a and c. "a c b" could also be "a b c" swapped.
   var tree = Stemma.new()

@@ -1,5 +1,7 @@
 // These tests run the real main on a simulated machine.
-import server/scenarios { CommandResult, check_concurrent, read_file, run_command, write_file }
+import server/scenarios {
+  CommandResult, check_all_or_nothing, check_concurrent, read_file, run_command, write_file,
+}
 
 const books: Str = embed "../passages/books.txt"
 
@@ -68,4 +70,8 @@ test "two runs at once don't mix their pages" with scenarios {
   with_tool(() => check_concurrent("in -o a -l easy --seed 1", "in -o a -l easy --seed 2", busy: [
     "busy",
   ]))
+}
+
+test "a kill, a power cut or a failing disk leaves all the pages or none" with scenarios {
+  with_tool(() => check_all_or_nothing("in -o a -l easy --seed 1"))
 }

@@ -17,6 +17,7 @@ pub type Stemma { pub readonly manuscripts: List<Manuscript> }
   claim no_mistake_arises_twice(@manuscripts)
   claim lost_copies_fork(@manuscripts)
   claim every manuscript in @manuscripts { are_apart(manuscript.mistakes) }
+  claim all_mistakes_are_apart(@manuscripts)
 
 // The original survives and is faultless, and each copy comes after its parent.
 pub spec fn is_tree(tree: [Manuscript]) -> Bool {
@@ -55,6 +56,19 @@ pub spec fn no_mistake_arises_twice(tree: [Manuscript]) -> Bool {
       every mistake: Mistake {
         if arises_in(tree, a, mistake) and arises_in(tree, b, mistake) { a == b }
       }
+    }
+  }
+}
+
+pub spec fn was_made(tree: [Manuscript], mistake: Mistake) -> Bool {
+  any at in 0..tree.size { has(tree, at, mistake) }
+}
+
+// Even those on different branches have a word between them.
+pub spec fn all_mistakes_are_apart(tree: [Manuscript]) -> Bool {
+  every a: Mistake {
+    every b: Mistake {
+      if was_made(tree, a) and was_made(tree, b) { a == b or a.is_clear_of(b) }
     }
   }
 }
@@ -111,8 +125,8 @@ pub fn Stemma.add_copy(edit self, parent: Size, own: [Mistake]) {
 
 // Returns the copies that were made directly from `parent`.
 pub fn Stemma.children(self, parent: Size) -> List<Size> {
-  claim every child in result {
-    0 < child < @manuscripts.size and @manuscripts[child].parent == parent
+  claim every child: Size {
+    result.has(child) == (0 < child < @manuscripts.size and @manuscripts[child].parent == parent)
   }
 
   claim every at in 1..result.size { result[at - 1] < result[at] }
@@ -126,7 +140,7 @@ pub fn Stemma.children(self, parent: Size) -> List<Size> {
 }
 
 pub fn Stemma.may_withhold(self, at: Size) -> Bool {
-  claim if result { at != original and forks(@manuscripts, at) }
+  claim result == (at != original and forks(@manuscripts, at))
 
   at != original and @children(at).size >= 2
 }
@@ -158,5 +172,8 @@ pub fn Stemma.breadth(self, at: Size) -> Int {
 
 // Returns each of the tree's mistakes once, in the order of the passage.
 pub fn Stemma.all_mistakes(self) -> List<Mistake> {
+  claim every mistake: Mistake { result.has(mistake) == was_made(@manuscripts, mistake) }
+  claim every at in 1..result.size { result[at - 1].at < result[at].at }
+
   Set.of(@manuscripts.flat_map(each => each.mistakes)).keys().sorted_by(mistake => mistake.at)
 }

@@ -4,7 +4,7 @@ import ./passage { Word }
 import ./placement
 import ./readings
 import ./scribe { Mistake }
-import ./stemma { Stemma, original }
+import ./stemma { Manuscript, Stemma, original }
 
 // `copies` counts the lost one too. A short passage gets fewer `mistakes`, down to one a copy.
 pub table Level | copies: Size | mistakes: Size | has_lost_copy: Bool {
@@ -19,7 +19,7 @@ const max_generations = 4
 const max_childless_copies = 4
 
 const max_attempts = 200
-const survivor_letters = "ABCDEFGH"
+const survivor_letters: [Char] = ['A', 'B', 'C', 'D', 'E', 'F', 'G', 'H']
 pub const original_letter: Char = 'O'
 pub const lost_letter: Char = 'X'
 
@@ -30,11 +30,29 @@ pub type Puzzle {
   pub readonly tree: Stemma,
   pub readonly letters: List<Char>,  // The name of each of the tree's manuscripts.
 }
+  claim suits(@tree.manuscripts, @level)
+  claim are_names(@letters, @tree.manuscripts)
+
+// The sheet says that one copy is lost if the level has one, and otherwise that all have survived.
+pub spec fn suits(tree: [Manuscript], level: Level) -> Bool {
+  tree.size == 1 + level.copies
+    and tree.count(each => each.is_lost) == if level.has_lost_copy { 1 } else { 0 }
+}
+
+// No two manuscripts share a letter. O is the original, and X is a copy just if that copy is lost.
+pub spec fn are_names(letters: [Char], tree: [Manuscript]) -> Bool {
+  letters.size == tree.size
+    and letters.all_distinct(letter => letter)
+    and every at, letter in letters {
+      (letter == 'O') == (at == original) and (letter == 'X') == tree[at].is_lost
+    }
+}
 
 pub type Refusal = too_short(room: Int) | too_repetitive
 
 pub fn make(text: Str, level: Level, seed: Int) -> Puzzle {
   claim if succeeds { is_legible(result.words, result.tree) }
+  claim if succeeds { result.level == level and result.seed == seed }
 
   words = passage.split(text)
   room = placement.capacity(words)
@@ -69,9 +87,14 @@ fn is_legible(words: [Word], tree: Stemma) -> Bool {
 
 // Draws trees until one suits the level. At every level, that takes only a few tries.
 fn grow_tree(level: Level, mistakes: [Mistake], edit rng: Rng) -> Stemma {
+  claim suits(result.manuscripts, level)
+
   loop {
     var tree = Stemma.new()
-    for own in deal_mistakes(mistakes, level.copies, edit rng) {
+    for made, own in deal_mistakes(mistakes, level.copies, edit rng) {
+      invariant tree.manuscripts.size == 1 + made
+      invariant tree.manuscripts.count(each => each.is_lost) == 0
+
       // allow(slow-guard): it compares a few dozen mistakes at most
       tree.add_copy(rng.below(tree.manuscripts.size), own)
     }
@@ -95,6 +118,8 @@ fn is_well_shaped(tree: Stemma) -> Bool {
 
 // Shares the mistakes among the scribes, as evenly as they go.
 fn deal_mistakes(mistakes: [Mistake], scribes: Size, edit rng: Rng) -> List<List<Mistake>> {
+  claim result.size == scribes
+
   var shares = List.filled(scribes, List<Mistake>())
   for turn, mistake in rng.sample(mistakes, mistakes.size) { shares[turn % scribes].push(mistake) }
   rng.shuffle(edit shares)
@@ -103,12 +128,21 @@ fn deal_mistakes(mistakes: [Mistake], scribes: Size, edit rng: Rng) -> List<List
 
 // The survivors' letters are shuffled, or their order would show which copies are the older ones.
 fn deal_letters(tree: Stemma, edit rng: Rng) -> List<Char> {
+  proved require tree.manuscripts.count(each => each.is_lost) <= 1
+  claim are_names(result, tree.manuscripts)
+
   copies = tree.manuscripts[1..]
-  var unused = survivor_letters[..copies.count(each => not each.is_lost)].char_list()
+  var unused = copy survivor_letters[..copies.count(each => not each.is_lost)]
+  spec in_order = unused
   rng.shuffle(edit unused)
+  proof permutation_distinct(unused, in_order, letter => letter)
 
   var letters: List<Char> = [original_letter]
-  for each in copies {
+  for done, each in copies {
+    invariant unused.all_distinct(letter => letter)
+    invariant every letter in unused { 'A' <= letter <= 'H' and not letters.has(letter) }
+    invariant are_names(letters, tree.manuscripts[..1 + done])
+
     letters.push(if each.is_lost { lost_letter } else { unused.remove(0) })
   }
 
@@ -121,12 +155,19 @@ pub fn Puzzle.survivors(self) -> List<Size> {
     result.has(at) == (0 < at < @tree.manuscripts.size and not @tree.manuscripts[at].is_lost)
   }
 
+  claim every place in 1..result.size { @letters[result[place - 1]] < @letters[result[place]] }
+
   var survivors = List<Size>()
   for at in 1..@tree.manuscripts.size {
+    invariant survivors.all_distinct(each => each) and every each in survivors { each < at }
+
     if not @tree.manuscripts[at].is_lost { survivors.push(at) }
   }
 
-  survivors.sorted_by(at => @letters[at])
+  spec unsorted = survivors
+  sorted = survivors.sorted_by(at => @letters[at])
+  proof permutation_distinct(sorted, unsorted, each => each)
+  sorted
 }
 
 // This is printed on every page, so that a key can be matched to its sheet.

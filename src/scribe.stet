@@ -53,7 +53,56 @@ pub spec fn are_apart(mistakes: [Mistake]) -> Bool {
 
 // Returns what a copy has for the original's words `from..to`, as positions in the original.
 pub fn transcribe(mistakes: [Mistake], from: Size, to: Size) -> List<Int> {
+  claim if are_apart(mistakes) { result == positions_written(mistakes, from, to) }
+
   var written = List<Int>()
-  for position in from..to { written.append(written_at(mistakes, position)) }
+  for position in from..to {
+    invariant if are_apart(mistakes) { written == positions_written(mistakes, from, position) }
+
+    written.append(written_at(mistakes, position))
+  }
+
   written
+}
+
+// The rest of this file says what copying is, for claims. It's kept apart from the code above, and
+// also covers mistakes that are side by side, which a visitor may suppose though we never make
+// them.
+
+pub spec fn makes(mistakes: [Mistake], kind: Kind, at: Int) -> Bool {
+  any mistake in mistakes { mistake.kind == kind and mistake.at == at }
+}
+
+pub spec fn in_place_of(mistakes: [Mistake], at: Int) -> [Int] {
+  if makes(mistakes, :drop, at) { return [] }
+  if makes(mistakes, :repeat, at) { return [at, at] }
+  if makes(mistakes, :swap, at) { return [at + 1] }
+  if makes(mistakes, :swap, at - 1) { [at - 1] } else { [at] }
+}
+
+pub spec fn positions_written(mistakes: [Mistake], from: Int, to: Int) -> [Int] {
+  decreases to - from
+
+  if to <= from {
+    []
+  } else {
+    positions_written(mistakes, from, to - 1) + in_place_of(mistakes, to - 1)
+  }
+}
+
+// What a copy has for the first `count` of the original's `words`.
+pub spec fn copy_of(words: [Int], mistakes: [Mistake], count: Int) -> [Int] {
+  positions_written(mistakes, 0, count).map(at => words.get(at) else 0)
+}
+
+// The mistakes are within the text, and no two involve the same word.
+pub spec fn are_possible(words: [Int], mistakes: [Mistake]) -> Bool {
+  every a in mistakes {
+    a.end() <= words.size and every b in mistakes { a == b or a.end() <= b.at or b.end() <= a.at }
+  }
+}
+
+// Whether a scribe who made just these mistakes would turn `words` into `copied`.
+pub spec fn explain(mistakes: [Mistake], words: [Int], copied: [Int]) -> Bool {
+  are_possible(words, mistakes) and copy_of(words, mistakes, words.size) == copied
 }

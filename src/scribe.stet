@@ -106,3 +106,21 @@ pub spec fn are_possible(words: [Int], mistakes: [Mistake]) -> Bool {
 pub spec fn explain(mistakes: [Mistake], words: [Int], copied: [Int]) -> Bool {
   are_possible(words, mistakes) and copy_of(words, mistakes, words.size) == copied
 }
+
+pub proof fn copy_grows(words: [Int], mistakes: [Mistake], at: Int) {
+  require at >= 0
+  claim copy_of(words, mistakes, at + 1)
+    == copy_of(words, mistakes, at) + in_place_of(mistakes, at).map(each => words.get(each) else 0)
+}
+
+// What a scribe has written stays written.
+pub proof fn copy_is_kept(words: [Int], mistakes: [Mistake], count: Int, later: Int) {
+  require 0 <= count <= later
+  decreases later
+  claim copy_of(words, mistakes, count).is_prefix_of(copy_of(words, mistakes, later))
+
+  if count < later {
+    copy_is_kept(words, mistakes, count, later - 1)
+    copy_grows(words, mistakes, later - 1)
+  }
+}

@@ -32,6 +32,7 @@ pub type Puzzle {
 }
   claim suits(@tree.manuscripts, @level)
   claim are_names(@letters, @tree.manuscripts)
+  claim every manuscript in @tree.manuscripts { shows_all(ids_of(@words), manuscript.mistakes) }
 
 // The sheet says that one copy is lost if the level has one, and otherwise that all have survived.
 pub spec fn suits(tree: [Manuscript], level: Level) -> Bool {
@@ -48,11 +49,19 @@ pub spec fn are_names(letters: [Char], tree: [Manuscript]) -> Bool {
     }
 }
 
+pub spec fn ids_of(words: [Word]) -> [Int] { words.map(word => word.id) }
+
+// A copy with these mistakes has a text that can't be explained without every one of them.
+pub spec fn shows_all(ids: [Int], mistakes: [Mistake]) -> Bool {
+  readings.are_evident(mistakes, ids, scribe.copy_of(ids, mistakes, ids.size))
+}
+
 pub type Refusal = too_short(room: Int) | too_repetitive
 
 pub fn make(text: Str, level: Level, seed: Int) -> Puzzle {
-  claim if succeeds { is_legible(result.words, result.tree) }
-  claim if succeeds { result.level == level and result.seed == seed }
+  claim if succeeds {
+    result.words == passage.split(text) and result.level == level and result.seed == seed
+  }
 
   words = passage.split(text)
   room = placement.capacity(words)
@@ -76,9 +85,17 @@ pub fn make(text: Str, level: Level, seed: Int) -> Puzzle {
 // Whether each manuscript's text can only be explained by its real mistakes. In a passage that
 // repeats itself, even mistakes that are far apart can add up to look like others.
 fn is_legible(words: [Word], tree: Stemma) -> Bool {
+  claim if result {
+    every manuscript in tree.manuscripts { shows_all(ids_of(words), manuscript.mistakes) }
+  }
+
   ids = words.map(word => word.id)
-  for manuscript in tree.manuscripts {
+  for at, manuscript in tree.manuscripts {
+    invariant every checked in tree.manuscripts[..at] { shows_all(ids_of(words), checked.mistakes) }
+
     copied = scribe.transcribe(manuscript.mistakes, 0, words.size).map(position => ids[position])
+    prove ids == ids_of(words)
+    prove copied == scribe.copy_of(ids, manuscript.mistakes, ids.size)
     if not readings.all_include(ids, copied, manuscript.mistakes) { return false }
   }
 

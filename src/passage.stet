@@ -38,9 +38,17 @@ pub fn Word.has_punctuation(self) -> Bool { not @text.char_list().all(c => is_sp
 // Whether a mistake in this word could be traced to it. It can't if the word has a twin nearby:
 // "by day day" is "day by day" with a swap, but also with a drop and a repeat.
 pub fn is_distinct(words: [Word], at: Size) -> Bool {
+  claim if result { has_no_twin(words, at) }
+
   nearby = words[max(at - 2, 0)..min(at + 3, words.size)]
   words[at].text.char_list().any(c => is_spelled(c))
     and nearby.count(word => word.id == words[at].id) == 1
+}
+
+pub spec fn has_no_twin(words: [Word], at: Int) -> Bool {
+  0 <= at < words.size and every other in 0..words.size {
+    if other != at and at - 2 <= other <= at + 2 { words[other].id != words[at].id }
+  }
 }
 
 // Whether most of the words are in a script that runs from right to left.

@@ -10,6 +10,8 @@ pub fn capacity(words: [Word]) -> Int { room_left(distinct_positions(words), [])
 // room for swaps.
 pub fn choose(words: [Word], count: Size, edit rng: Rng) -> List<Mistake> {
   require count <= capacity(words)
+  claim result.size == count
+  claim every mistake in result { avoids_twins(words, mistake) }
 
   positions = distinct_positions(words)
   kinds = rng.sample(Kind.all, Kind.all.size)
@@ -29,7 +31,14 @@ pub fn choose(words: [Word], count: Size, edit rng: Rng) -> List<Mistake> {
   chosen
 }
 
+// The mistake is within the passage, and none of its words appears again within two words.
+pub spec fn avoids_twins(words: [Word], mistake: Mistake) -> Bool {
+  passage.has_no_twin(words, mistake.at) and passage.has_no_twin(words, mistake.end() - 1)
+}
+
 fn distinct_positions(words: [Word]) -> List<Size> {
+  claim every at in result { passage.has_no_twin(words, at) }
+
   var positions = List<Size>()
   for at in 0..words.size {
     if passage.is_distinct(words, at) { positions.push(at) }
@@ -39,6 +48,10 @@ fn distinct_positions(words: [Word]) -> List<Size> {
 }
 
 fn possible_mistakes(positions: [Size]) -> List<Mistake> {
+  claim every mistake in result {
+    positions.has(mistake.at) and any last in positions { last == mistake.end() - 1 }
+  }
+
   var mistakes = List<Mistake>()
   for index, at in positions {
     mistakes.append([Mistake { kind: :drop, at }, Mistake { kind: :repeat, at }])

@@ -4,7 +4,7 @@ import ./passage { Word }
 import ./placement
 import ./readings
 import ./scribe { Mistake }
-import ./stemma { Manuscript, Stemma, original }
+import ./stemma { Manuscript, Stemma, original, was_made }
 
 // `copies` counts the lost one too. A short passage gets fewer `mistakes`, down to one a copy.
 pub table Level | copies: Size | mistakes: Size | has_lost_copy: Bool {
@@ -33,6 +33,9 @@ pub type Puzzle {
   claim suits(@tree.manuscripts, @level)
   claim are_names(@letters, @tree.manuscripts)
   claim every manuscript in @tree.manuscripts { shows_all(ids_of(@words), manuscript.mistakes) }
+  claim every mistake: Mistake {
+    if was_made(@tree.manuscripts, mistake) { placement.avoids_twins(@words, mistake) }
+  }
 
 // The sheet says that one copy is lost if the level has one, and otherwise that all have survived.
 pub spec fn suits(tree: [Manuscript], level: Level) -> Bool {
@@ -105,12 +108,18 @@ fn is_legible(words: [Word], tree: Stemma) -> Bool {
 // Draws trees until one suits the level. At every level, that takes only a few tries.
 fn grow_tree(level: Level, mistakes: [Mistake], edit rng: Rng) -> Stemma {
   claim suits(result.manuscripts, level)
+  claim every mistake: Mistake {
+    if was_made(result.manuscripts, mistake) { mistakes.has(mistake) }
+  }
 
   loop {
     var tree = Stemma.new()
     for made, own in deal_mistakes(mistakes, level.copies, edit rng) {
       invariant tree.manuscripts.size == 1 + made
       invariant tree.manuscripts.count(each => each.is_lost) == 0
+      invariant every mistake: Mistake {
+        if was_made(tree.manuscripts, mistake) { mistakes.has(mistake) }
+      }
 
       // allow(slow-guard): it compares a few dozen mistakes at most
       tree.add_copy(rng.below(tree.manuscripts.size), own)
@@ -136,6 +145,9 @@ fn is_well_shaped(tree: Stemma) -> Bool {
 // Shares the mistakes among the scribes, as evenly as they go.
 fn deal_mistakes(mistakes: [Mistake], scribes: Size, edit rng: Rng) -> List<List<Mistake>> {
   claim result.size == scribes
+  claim every share in result {
+    every mistake in share { mistakes.has(mistake) }
+  }
 
   var shares = List.filled(scribes, List<Mistake>())
   for turn, mistake in rng.sample(mistakes, mistakes.size) { shares[turn % scribes].push(mistake) }

@@ -103,6 +103,10 @@ pub fn Stemma.add_copy(edit self, parent: Size, own: [Mistake]) {
     }
   }
 
+  claim every mistake: Mistake {
+    was_made(@manuscripts, mistake) == (was_made(old @manuscripts, mistake) or own.has(mistake))
+  }
+
   spec before = @manuscripts
   mistakes = @manuscripts[parent].mistakes + own
   @manuscripts.push(Manuscript { parent, mistakes })

@@ -19,16 +19,16 @@ pub spec fn keeps_the_rules(tree: [Manuscript]) -> Bool {
 }
 
 // Whether `a` in `one` and `b` in `other` have the same mistakes.
-spec fn are_alike(one: [Manuscript], a: Int, other: [Manuscript], b: Int) -> Bool {
+pub spec fn are_alike(one: [Manuscript], a: Int, other: [Manuscript], b: Int) -> Bool {
   every mistake: Mistake { has(one, a, mistake) == has(other, b, mistake) }
 }
 
 // Whether `other` has a manuscript with the same mistakes as `a` in `one`.
-spec fn appears_in(one: [Manuscript], a: Int, other: [Manuscript]) -> Bool {
+pub spec fn appears_in(one: [Manuscript], a: Int, other: [Manuscript]) -> Bool {
   any b in 0..other.size { are_alike(one, a, other, b) }
 }
 
-spec fn survivors_appear_in(one: [Manuscript], other: [Manuscript]) -> Bool {
+pub spec fn survivors_appear_in(one: [Manuscript], other: [Manuscript]) -> Bool {
   every a in 0..one.size { one[a].is_lost or appears_in(one, a, other) }
 }
 

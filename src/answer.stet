@@ -1,0 +1,156 @@
+// A proof that the key is the only answer to a puzzle's texts. Nothing here runs.
+//
+// Take any tree whose survivors read the same as the scraps. A scrap can't be explained without its
+// real mistakes, so the rival's survivors have all of those. If they have no others, they have just
+// the key's mistakes, and the uniqueness module does the rest.
+import ./puzzle { Puzzle, ids_of }
+import ./scribe { Mistake, are_possible, copy_of, explain }
+import ./stemma { Manuscript }
+import ./uniqueness { appears_in, are_alike, keeps_the_rules, survivors_appear_in }
+
+spec fn text_of(ids: [Int], manuscript: Manuscript) -> [Int] {
+  copy_of(ids, manuscript.mistakes, ids.size)
+}
+
+spec fn are_same_scrap(ids: [Int], one: Manuscript, other: Manuscript) -> Bool {
+  not one.is_lost and not other.is_lost and text_of(ids, one) == text_of(ids, other)
+}
+
+spec fn scraps_appear_in(ids: [Int], one: [Manuscript], other: [Manuscript]) -> Bool {
+  every a in 0..one.size {
+    one[a].is_lost or any b in 0..other.size { are_same_scrap(ids, one[a], other[b]) }
+  }
+}
+
+// Whether scribes who kept the rules could have made `rival`, and left just the puzzle's scraps. It
+// may have any number of lost copies.
+spec fn fits(puzzle: Puzzle, rival: [Manuscript]) -> Bool {
+  ids = ids_of(puzzle.words)
+  keeps_the_rules(rival)
+    and (every manuscript in rival { are_possible(ids, manuscript.mistakes) })
+    and scraps_appear_in(ids, puzzle.tree.manuscripts, rival)
+    and scraps_appear_in(ids, rival, puzzle.tree.manuscripts)
+}
+
+spec fn are_among(some_mistakes: [Mistake], all: [Mistake]) -> Bool {
+  every mistake in some_mistakes { all.has(mistake) }
+}
+
+// No text would read the same with only some of its mistakes. Without this, a rival could invent a
+// lost copy whose one mistake was to swap the words of "had had".
+spec fn hides_no_mistake(ids: [Int], tree: [Manuscript]) -> Bool {
+  every manuscript in tree {
+    every fewer: List<Mistake> {
+      if are_among(fewer, manuscript.mistakes) and explain(fewer, ids, text_of(ids, manuscript)) {
+        are_among(manuscript.mistakes, fewer)
+      }
+    }
+  }
+}
+
+spec fn scraps_agree(ids: [Int], key: [Manuscript], rival: [Manuscript]) -> Bool {
+  every a in 0..key.size {
+    every b in 0..rival.size {
+      if are_same_scrap(ids, key[a], rival[b]) { are_alike(key, a, rival, b) }
+    }
+  }
+}
+
+spec fn have_same_manuscripts(key: [Manuscript], rival: [Manuscript]) -> Bool {
+  (every a in 0..key.size { appears_in(key, a, rival) })
+    and every b in 0..rival.size { appears_in(rival, b, key) }
+}
+
+spec fn parents_agree(key: [Manuscript], rival: [Manuscript]) -> Bool {
+  every a in 0..key.size {
+    every b in 0..rival.size {
+      if are_alike(key, a, rival, b) { are_alike(key, key[a].parent, rival, rival[b].parent) }
+    }
+  }
+}
+
+spec fn losses_agree(key: [Manuscript], rival: [Manuscript]) -> Bool {
+  every a in 0..key.size {
+    every b in 0..rival.size {
+      if are_alike(key, a, rival, b) { key[a].is_lost == rival[b].is_lost }
+    }
+  }
+}
+
+pub proof fn the_key_fits(puzzle: Puzzle) {
+  claim fits(puzzle, puzzle.tree.manuscripts)
+  claim hides_no_mistake(ids_of(puzzle.words), puzzle.tree.manuscripts)
+
+  key_is_possible(puzzle)
+}
+
+pub proof fn only_the_key_fits(puzzle: Puzzle, rival: [Manuscript]) {
+  require fits(puzzle, rival), hides_no_mistake(ids_of(puzzle.words), rival)
+  claim scraps_agree(ids_of(puzzle.words), puzzle.tree.manuscripts, rival)
+  claim have_same_manuscripts(puzzle.tree.manuscripts, rival)
+  claim parents_agree(puzzle.tree.manuscripts, rival)
+  claim losses_agree(puzzle.tree.manuscripts, rival)
+
+  key = puzzle.tree.manuscripts
+  ids = ids_of(puzzle.words)
+  key_is_possible(puzzle)
+  prove every a in 0..key.size {
+    every b in 0..rival.size {
+      if are_same_scrap(ids, key[a], rival[b]) { are_alike(key, a, rival, b) }
+    }
+  } by {
+    has_the_real_mistakes(puzzle, a, rival[b])
+    prove explain(key[a].mistakes, ids, text_of(ids, rival[b]))
+    prove are_among(rival[b].mistakes, key[a].mistakes)
+  }
+
+  prove survivors_appear_in(key, rival)
+  prove survivors_appear_in(rival, key)
+  uniqueness.only_one_tree_fits(key, rival)
+  prove every a in 0..key.size {
+    every b in 0..rival.size {
+      if are_alike(key, a, rival, b) { key[a].is_lost == rival[b].is_lost }
+    }
+  } by {
+    survives_in_both(ids, key, a, rival, b)
+    survives_in_both(ids, rival, b, key, a)
+  }
+}
+
+proof fn key_is_possible(puzzle: Puzzle) {
+  claim every manuscript in puzzle.tree.manuscripts {
+    are_possible(ids_of(puzzle.words), manuscript.mistakes)
+  }
+
+  prove every at in 0..puzzle.tree.manuscripts.size {
+    every mistake in puzzle.tree.manuscripts[at].mistakes { mistake.end() <= puzzle.words.size }
+  } by {
+    prove stemma.has(puzzle.tree.manuscripts, at, mistake)
+    prove stemma.was_made(puzzle.tree.manuscripts, mistake)
+  }
+}
+
+proof fn has_the_real_mistakes(puzzle: Puzzle, at: Int, guess: Manuscript) {
+  require 0 <= at < puzzle.tree.manuscripts.size
+  require explain(
+    guess.mistakes,
+    ids_of(puzzle.words),
+    text_of(ids_of(puzzle.words), puzzle.tree.manuscripts[at]),
+  )
+  claim are_among(puzzle.tree.manuscripts[at].mistakes, guess.mistakes)
+}
+
+proof fn survives_in_both(ids: [Int], one: [Manuscript], a: Int, other: [Manuscript], b: Int) {
+  require 0 <= a < one.size, 0 <= b < other.size, are_alike(one, a, other, b)
+  require keeps_the_rules(other), scraps_appear_in(ids, one, other), scraps_agree(ids, one, other)
+  claim if not one[a].is_lost { not other[b].is_lost }
+
+  prove every scrap in 0..other.size {
+    if are_same_scrap(ids, one[a], other[scrap]) { scrap == b }
+  } by {
+    prove are_alike(one, a, other, scrap)
+    if scrap != b {
+      uniqueness.no_two_manuscripts_are_alike(other, min(scrap, b), max(scrap, b))
+    }
+  }
+}

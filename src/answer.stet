@@ -5,8 +5,10 @@
 // the key's mistakes, and the uniqueness module does the rest.
 import ./puzzle { Puzzle, ids_of }
 import ./scribe { Mistake, are_possible, copy_of, explain }
-import ./stemma { Manuscript }
+import ./stemma { Manuscript, was_made }
 import ./uniqueness { appears_in, are_alike, keeps_the_rules, survivors_appear_in }
+
+part proofs/counting
 
 spec fn text_of(ids: [Int], manuscript: Manuscript) -> [Int] {
   copy_of(ids, manuscript.mistakes, ids.size)
@@ -114,6 +116,35 @@ pub proof fn only_the_key_fits(puzzle: Puzzle, rival: [Manuscript]) {
   } by {
     survives_in_both(ids, key, a, rival, b)
     survives_in_both(ids, rival, b, key, a)
+  }
+}
+
+// The sheet doesn't say that every mistake shows, but it does say how many there are, which is
+// enough. `listed` is the visitor's table, with a row for each of the rival's mistakes.
+pub proof fn the_count_leaves_none_to_hide(puzzle: Puzzle, rival: [Manuscript], listed: [Mistake]) {
+  require fits(puzzle, rival), listed.size <= puzzle.tree.all_mistakes().size
+  require every manuscript in rival { are_among(manuscript.mistakes, listed) }
+  claim hides_no_mistake(ids_of(puzzle.words), rival)
+
+  ids = ids_of(puzzle.words)
+  real = puzzle.tree.all_mistakes()
+  prove every mistake in real { listed.has(mistake) } by { rival_has_it(puzzle, rival, mistake) }
+  prove every b in 0..real.size {
+    every a in 0..b { real[a].at < real[b].at }
+  }
+
+  pigeonhole(real, mistake => mistake, listed)
+  prove every mistake in listed { was_made(puzzle.tree.manuscripts, mistake) }
+  prove every manuscript in rival {
+    every fewer: List<Mistake> {
+      if are_among(fewer, manuscript.mistakes) and explain(fewer, ids, text_of(ids, manuscript)) {
+        are_among(manuscript.mistakes, fewer)
+      }
+    }
+  } by {
+    prove every mistake in manuscript.mistakes { was_made(puzzle.tree.manuscripts, mistake) }
+    real_mistakes_are_plain(puzzle, manuscript.mistakes)
+    each_one_shows(ids, fewer, manuscript.mistakes, ids.size)
   }
 }
 

@@ -8,8 +8,15 @@ pub data Word {
 
 // Splits `text` at whitespace. What can't be seen, such as a byte-order mark, isn't a word.
 pub fn split(text: Str) -> List<Word> {
+  // The proofs about a puzzle compare ids, so they'd miss a twin that had an id of its own.
+  claim every a in result {
+    every b in result { a.text != b.text or a.id == b.id }
+  }
+
   var ids = Map<Text, Int>(), words = List<Word>()
   for word in unicode.words(text.trim_prefix("\u{feff}")) {
+    invariant every earlier in words { ids.get(spelling(earlier.text)) == earlier.id }
+
     if word.char_list().all(c => unicode.is_default_ignorable(c)) { continue }
     next_id = ids.size
     words.push(Word { text: word, id: ids.get_or_insert(spelling(word), next_id) })

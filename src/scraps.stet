@@ -4,7 +4,7 @@ import random { Rng }
 import ./passage
 import ./puzzle { Puzzle }
 import ./scribe { Mistake }
-import ./stemma { original }
+import ./stemma { original, was_made }
 import ./svg { Block, Style }
 
 pub const width = 364
@@ -19,11 +19,19 @@ pub data Line { from: Size, to: Size }
 
 // Breaks the passage into lines that fit on every scrap.
 pub fn break_lines(puzzle: Puzzle) -> List<Line> {
+  claim run_up_to(result, puzzle.words.size)
+  claim every line in result { splits_no_swap(puzzle, line.to) }
+
   var lines = List<Line>(), line = Line { from: 0, to: 0 }
   while line.to < puzzle.words.size {
+    invariant run_up_to(lines, line.from) and line.from <= line.to <= puzzle.words.size
+    invariant splits_no_swap(puzzle, line.to)
+      and every full in lines { splits_no_swap(puzzle, full.to) }
+
     // Swapped words stay on one line, or they'd look like two mistakes.
     swapped = Mistake { kind: :swap, at: line.to }
     step = if puzzle.tree.manuscripts.any(each => each.mistakes.has(swapped)) { 2 } else { 1 }
+    prove (step == 2) == was_made(puzzle.tree.manuscripts, swapped)
     if line.from < line.to and not fits(puzzle, Line { ..line, to: line.to + step }) {
       lines.push(line)
       line.from = line.to
@@ -33,6 +41,19 @@ pub fn break_lines(puzzle: Puzzle) -> List<Line> {
   }
 
   lines + [line]
+}
+
+// Each line starts where the one before it stopped, from the first word until `end`.
+spec fn run_up_to(lines: [Line], end: Int) -> Bool {
+  (if lines.is_empty() { end == 0 } else { lines[0].from == 0 and lines[lines.size - 1].to == end })
+    and (every line in lines { line.from <= line.to })
+    and every row in 1..lines.size { lines[row - 1].to == lines[row].from }
+}
+
+spec fn splits_no_swap(puzzle: Puzzle, line_end: Int) -> Bool {
+  every mistake: Mistake {
+    if was_made(puzzle.tree.manuscripts, mistake) { not (mistake.at < line_end < mistake.end()) }
+  }
 }
 
 fn fits(puzzle: Puzzle, line: Line) -> Bool {

@@ -3,6 +3,7 @@
 
 It follows the spec's words and shares nothing with the program. It reads each scrap in every
 possible way, and then tries every tree, with every set of mistakes that a lost copy could have.
+Whatever else the pages say about the puzzle has to agree with that answer too.
 """
 import functools
 import glob
@@ -27,13 +28,31 @@ PASSAGES = [
 ]
 
 
+@functools.cache
+def pages(name):
+    count = len(glob.glob(f"out/{name}-*.svg"))
+    return [xml.parse(f"out/{name}-{number}.svg") for number in range(1, count + 1)]
+
+
+def find_all(name, path):
+    return [found for page in pages(name) for found in page.iterfind(path)]
+
+
 def groups(name, kind):
-    pages = [xml.parse(path) for path in sorted(glob.glob(f"out/{name}-*.svg"))]
-    return [group for page in pages for group in page.iterfind(f".//{SVG}g[@class='{kind}']")]
+    return find_all(name, f".//{SVG}g[@class='{kind}']")
 
 
 def texts(group):
     return ["".join(text.itertext()) for text in group.iter(SVG + "text")]
+
+
+def prose(name):
+    return " ".join(text for page in pages(name) for text in texts(page))
+
+
+def table(name):
+    [found] = find_all(name, f".//{SVG}g[{SVG}text='Mistake'][{SVG}line]")
+    return found
 
 
 def readings(original, scrap):
@@ -84,38 +103,112 @@ def solutions(survivors):
     return [tree for family in families for tree in trees(family)]
 
 
+def marked(group):
+    """Returns the words that a quotation marks as the mistake, and how it marks them."""
+    [span] = group.iter(SVG + "tspan")
+    return span.text, span.get("text-decoration")
+
+
 def drawn_tree():
     """Follows the key's lines, and returns each copy's parent and the cards on its branch."""
     tops, bottoms = {}, {}
     for node in groups("key", "node"):
-        x, y, radius = (int(node.find(SVG + "circle").get(name)) for name in ("cx", "cy", "r"))
-        tops[f"{x},{y - radius}"] = bottoms[f"{x},{y + radius}"] = texts(node)[0]
+        circle, [name] = node.find(SVG + "circle"), texts(node)
+        x, y, radius = (int(circle.get(part)) for part in ("cx", "cy", "r"))
+        tops[f"{x},{y - radius}"] = bottoms[f"{x},{y + radius}"] = name
+        assert (circle.get("stroke-dasharray") != "none") == (name == "X"), "just X is dashed"
     tree = {}
     for branch in groups("key", "branch"):
         points = branch.find(SVG + "polyline").get("points").split()
-        tree[tops[points[-1]]] = (bottoms[points[0]], texts(branch))
+        cards = [(*texts(card), marked(card)) for card in branch.findall(SVG + "g")]
+        tree[tops[points[-1]]] = (bottoms[points[0]], cards)
     return tree
 
 
-def drawn_table():
-    """Returns, for each row of the key's table, who has its mistake and whether they made it."""
-    last_page = xml.parse(max(glob.glob("out/key-*.svg")))
-    table = last_page.find(f".//{SVG}g[@class='row']/..")
-    letters = {text.get("x"): text.text for text in table.findall(SVG + "text")}
-    return [
-        {letters[dot.get("cx")]: dot.get("fill") != "none" for dot in row.iter(SVG + "circle")}
-        for row in groups("key", "row")
-    ]
+def ruled_table(name):
+    """Returns a table's headings, and how many rows its lines make below them."""
+    rules = table(name).findall(SVG + "line")
+    across = {rule.get("y1") for rule in rules if rule.get("y1") == rule.get("y2")}
+    headings = sorted(table(name).findall(SVG + "text"), key=lambda text: int(text.get("x")))
+    assert len(rules) - len(across) == len(headings) + 1, "each heading has a column"
+    return [heading.text for heading in headings], len(across) - 2
 
 
-def card(lines, number, mistake):
+def drawn_rows():
+    """Returns the words in each row of the key's table, who has its mistake and if they made it."""
+    letters = {text.get("x"): text.text for text in table("key").findall(SVG + "text")}
+    heights = sorted({int(rule.get("y2")) for rule in table("key").findall(SVG + "line")})
+    rows = []
+    for row, top, bottom in zip(groups("key", "row"), heights[1:-1], heights[2:], strict=True):
+        assert all(top < int(part.get("y") or part.get("cy")) < bottom for part in row)
+        circles = row.iter(SVG + "circle")
+        dots = {letters[dot.get("cx")]: dot.get("fill") != "none" for dot in circles}
+        rows.append((*texts(row), marked(row), dots))
+    return rows
+
+
+def caption(lines, number, mistake):
+    """Returns a mistake's label, its line, its quotation and what should be marked in that."""
     at, verb = mistake
     words = " ".join(lines).split()
     line_numbers = [row for row, line in enumerate(lines, 1) for _ in line.split()]
     end = at + (2 if verb == "swapped" else 1)
     changed = words[at:end][::-1] * (2 if verb == "repeated" else 1)
     quote = words[:at][-1:] + changed + words[end:][:1]
-    return [f"{number} · {verb} in line {line_numbers[at]}", " ".join(quote)]
+    mark = (" ".join(changed), "line-through" if verb == "dropped" else "underline")
+    return f"{number} · {verb}", str(line_numbers[at]), " ".join(quote), mark
+
+
+def check_sheet(survivors, parents, numbered):
+    """Checks what the sheet tells the visitor, and that its table is the right size and blank."""
+    said, copies = prose("sheet"), list(survivors)[1:]
+    assert re.findall(r"The (\d+) scraps are", said) == [str(len(copies))]
+    assert re.findall(r"There are (\d+) different mistakes", said) == [str(len(numbered))]
+    assert ("One more copy, X, is lost." in said) == ("X" in parents)
+    assert ("you've found X." in said) == ("X" in parents)
+    assert ("Every copy has survived." in said) == ("X" not in parents)
+    assert ruled_table("sheet") == (["Line", "Mistake", *copies], len(numbered))
+    assert texts(table("sheet")) == ["Line", "Mistake", *copies], "the sheet's table is blank"
+
+
+def check_key(lines, survivors, parents, mistakes, numbered):
+    captions = {each: caption(lines, number, each) for number, each in enumerate(numbered, 1)}
+    own = {name: sorted(mistakes[name] - mistakes[parent]) for name, parent in parents.items()}
+
+    expected = {name: (parent, []) for name, parent in parents.items()}
+    for name in parents:
+        for label, line, quote, mark in map(captions.get, own[name]):
+            expected[name][1].append((f"{label} in line {line}", quote, mark))
+    assert drawn_tree() == expected, f"the key has {drawn_tree()}, and not {expected}"
+
+    rows = []
+    for each, (label, line, quote, mark) in captions.items():
+        dots = {name: each in own[name] for name in survivors if each in survivors[name]}
+        rows.append((line, label, quote, mark, dots))
+    assert ruled_table("key") == ruled_table("sheet"), "the key fills in the sheet's table"
+    assert drawn_rows() == rows, f"the key's table has {drawn_rows()}, and not {rows}"
+
+
+def check_evidence(survivors, parents, numbered):
+    """Checks each statement that the key makes for the lost copy against the scraps."""
+    said = prose("key")
+    assert ("How we know that X existed" in said) == ("X" in parents)
+    if "X" not in parents:
+        return
+    [(witnesses, noun, numbers, lacking, source)] = re.findall(
+        r"How we know that X existed (.+?) share (mistakes?) (.+?), which (.) doesn't have\. "
+        r"They can't have been copied from one another, since each has a mistake of its own\. "
+        r"No mistake arises twice, so they must come from a copy of (.) that's now lost\.",
+        said,
+    )
+    witnesses, numbers = re.split(", | and ", witnesses), re.split(", | and ", numbers)
+    assert witnesses == sorted(name for name in parents if parents[name] == "X")
+    assert lacking == source == parents["X"]
+    shared = frozenset.intersection(*map(survivors.get, witnesses)) - survivors[source]
+    assert numbers == [str(number) for number, each in enumerate(numbered, 1) if each in shared]
+    assert (noun == "mistake") == (len(shared) == 1)
+    for one, other in itertools.permutations(witnesses, 2):
+        assert survivors[one] - survivors[other], f"{one} has a mistake that {other} hasn't"
 
 
 def check(passage, level, seed):
@@ -139,17 +232,11 @@ def check(passage, level, seed):
     assert ("X" in parents) == (level in ("hard", "expert")), "the harder levels lose a copy"
 
     numbered = sorted(set().union(*mistakes.values()))
-    expected = {}
-    for name, parent in parents.items():
-        own = sorted(mistakes[name] - mistakes[parent])
-        cards = [card(scraps["O"], numbered.index(each) + 1, each) for each in own]
-        expected[name] = (parent, sum(cards, []))
-    assert drawn_tree() == expected, f"the key has {drawn_tree()}, and not {expected}"
-    assert drawn_table() == [
-        {name: each not in mistakes[parents[name]] for name in survivors if each in survivors[name]}
-        for each in numbered
-    ], "the key's table matches the scraps"
+    check_sheet(survivors, parents, numbered)
+    check_key(scraps["O"], survivors, parents, mistakes, numbered)
+    check_evidence(survivors, parents, numbered)
     shutil.rmtree("out")
+    pages.cache_clear()
 
 
 def main():

@@ -17,6 +17,7 @@ import xml.etree.ElementTree as xml
 
 SVG = "{http://www.w3.org/2000/svg}"
 LEVELS = ["easy", "medium", "hard", "expert"]
+HEBREW = "בראשית ברא אלהים את השמים ואת הארץ והארץ היתה תהו ובהו וחשך על פני תהום ורוח אלהים מרחפת"
 PASSAGES = [
     "It was the best of times, it was the worst of times, it was the age of wisdom, it was the age "
     "of foolishness, it was the epoch of belief, it was the epoch of incredulity.",
@@ -24,7 +25,7 @@ PASSAGES = [
     "Row, row, row your boat — gently down the stream! Merrily, merrily: life is but a dream. "
     "Day by day <b>Tom</b> & \"Zoë\" had had ]]> enough of {that} song, and sang no more.",
     "row your boat " * 7,
-    "בראשית ברא אלהים את השמים ואת הארץ והארץ היתה תהו ובהו וחשך על פני תהום ורוח אלהים מרחפת",
+    HEBREW,
 ]
 
 
@@ -159,6 +160,39 @@ def caption(lines, number, mistake):
     return f"{number} · {verb}", str(line_numbers[at]), " ".join(quote), mark
 
 
+def check_lines(scraps, survivors):
+    """Checks that each line of a scrap is the original's line, with the mistakes that are in it."""
+    for name, lines in scraps.items():
+        start = 0
+        for model, line in zip(scraps["O"], lines, strict=True):
+            words = model.split()
+            for at, verb in sorted(survivors[name], reverse=True):
+                if 0 <= (i := at - start) < len(model.split()):
+                    if verb == "swapped":
+                        words[i], words[i + 1] = words[i + 1], words[i]
+                    else:
+                        words[i : i + 1] = [words[i]] * (2 if verb == "repeated" else 0)
+            assert line.split() == words, f"{name} has {line}, and not {words}"
+            start += len(model.split())
+
+
+def check_layout(passage, level, seed):
+    """Checks the numbers and the direction of the lines, and that a key can find its sheet."""
+    direction = "rtl" if passage == HEBREW else "ltr"
+    for scrap in groups("sheet", "manuscript"):
+        _, *rows = scrap.iter(SVG + "text")
+        for number, (label, line) in enumerate(zip(rows[::2], rows[1::2], strict=True), 1):
+            assert (label.text, label.get("y")) == (str(number), line.get("y"))
+            assert line.get("direction") == direction
+            assert (int(line.get("x")) > 300) == (direction == "rtl"), "it starts at the margin"
+    assert {quote.get("direction") for quote in find_all("key", f".//{SVG}tspan/..")} == {direction}
+
+    for name in ("sheet", "key"):
+        for number, page in enumerate(pages(name), 1):
+            place = f"page {number} of {len(pages(name))}"
+            assert texts(page)[-1] == f"{name.title()} · {level} · seed {seed} · {place}"
+
+
 def check_sheet(survivors, parents, numbered):
     """Checks what the sheet tells the visitor, and that its table is the right size and blank."""
     said, copies = prose("sheet"), list(survivors)[1:]
@@ -232,6 +266,8 @@ def check(passage, level, seed):
     assert ("X" in parents) == (level in ("hard", "expert")), "the harder levels lose a copy"
 
     numbered = sorted(set().union(*mistakes.values()))
+    check_lines(scraps, survivors)
+    check_layout(passage, level, seed)
     check_sheet(survivors, parents, numbered)
     check_key(scraps["O"], survivors, parents, mistakes, numbered)
     check_evidence(survivors, parents, numbered)

@@ -63,6 +63,12 @@ pub fn is_right_to_left(words: [Word]) -> Bool {
   2 * words.count(word => word.text.char_list().any(c => runs_right_to_left(c))) > words.size
 }
 
+// Whether the word has a letter that runs the other way from a line in this direction.
+pub fn Word.runs_against(self, is_line_right_to_left: Bool) -> Bool {
+  @text.char_list()
+    .any(c => unicode.is_letter(c) and runs_right_to_left(c) != is_line_right_to_left)
+}
+
 fn runs_right_to_left(c: Char) -> Bool {
   unicode.script(c) is :arabic | :hebrew | :syriac | :thaana | :nko | :samaritan | :mandaic | :adlam
 }

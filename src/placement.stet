@@ -14,10 +14,13 @@ pub fn choose(words: [Word], count: Size, edit rng: Rng) -> List<Mistake> {
   claim every mistake in result { avoids_twins(words, mistake) }
 
   positions = distinct_positions(words)
+  is_right_to_left = passage.is_right_to_left(words)
+  possible =
+    possible_mistakes(positions).filter(mistake => shows_in_print(words, mistake, is_right_to_left))
   kinds = rng.sample(Kind.all, Kind.all.size)
   var chosen = List<Mistake>()
   for turn in 0..count {
-    var candidates = possible_mistakes(positions)
+    var candidates = copy possible
     rng.shuffle(edit candidates)
 
     // Punctuation travels with its word, and a stray full stop would point straight at the mistake.
@@ -59,6 +62,13 @@ fn possible_mistakes(positions: [Size]) -> List<Mistake> {
   }
 
   mistakes
+}
+
+// A browser reorders a line that runs both ways, and that can undo a swap. In a line of Hebrew,
+// "Windows 95" and "95 Windows" look just the same.
+fn shows_in_print(words: [Word], mistake: Mistake, is_right_to_left: Bool) -> Bool {
+  mistake.kind is not :swap
+    or not words[mistake.at..mistake.end()].any(word => word.runs_against(is_right_to_left))
 }
 
 fn touches_punctuation(words: [Word], mistake: Mistake) -> Bool {

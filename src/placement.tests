@@ -15,6 +15,26 @@ test "with room to spare, the kinds take turns and keep off punctuation" (seed: 
   }
 }
 
+// In each of these, a browser prints the last two words just the same if they're swapped.
+test "a word that runs against the passage isn't swapped, though others are" {
+  words = passage.split(
+    each(
+      "one two three four five six seven eight תהלים 23",
+      "אחת שתיים שלוש ארבע חמש שש שבע שמונה Windows 95",
+    )
+  )
+
+  var swapped = Set<Size>()
+  for seed in 0..100 {
+    var rng = random.new(seed)
+    for mistake in choose(words, 3, edit rng) {
+      if mistake.kind is :swap { swapped.add(mistake.at) }
+    }
+  }
+
+  expect swapped.keys().sorted() == [0, 1, 2, 3, 4, 5, 6]
+}
+
 type Letter = Int where 0 <= it <= 9
 type Letters = List<Letter> where it.size <= 40
 

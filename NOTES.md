@@ -17,7 +17,7 @@
 ## Other rules
 - The sheet says how many different mistakes there are, and whether a copy is lost. The original is O, and a lost copy is X.
 - Words are split at whitespace, so a language that's written without spaces needs them put in.
-- The passage's own line breaks aren't kept. Every copy breaks its lines where the original on the sheet does.
+- The passage's own line breaks aren't kept. Every copy breaks its lines where the original on the sheet does, which is where some copy, even the lost one, has no room for more.
 - Capitals and punctuation travel with their word. Scribes keep off punctuated words where they can.
 - No mistake falls on a lone dash or symbol, or on a word that appears again within two words, whatever its capitals and punctuation. A passage that has those needs more than the fewest words.
 - A swap is of two neighboring words. A scribe makes one or two mistakes, and a short passage gets fewer, down to one each.

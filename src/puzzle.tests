@@ -1,3 +1,6 @@
+import ./scraps
+import ./sheet
+
 const alice: Str = embed "../passages/alice.txt"
 
 fn mistake_count(puzzle: Puzzle) -> Int {
@@ -60,6 +63,56 @@ test "the oldest copy is as likely to have one letter as another" {
   var times = Map<Char, Int>()
   for seed in 0..400 { times.increment(make(alice, :easy, seed).letters[1]) }
   expect times.size == 4 and times.all((_, count) => 70 <= count <= 130)
+}
+
+const alphabet = "a b c d e f g h i j k l m n o p q r s t u v w x y z"
+
+test "of any two scraps, the older is as likely to have the earlier letter as the later" {
+  level = each(Level.all)
+  var times = Map<(Size, Size), Int>(), times_in_order = Map<(Size, Size), Int>()
+  for seed in 0..300 {
+    survivors = make(alphabet, level, seed).survivors()
+    for place, first in survivors {
+      for second in survivors[place + 1..] {
+        pair = (min(first, second), max(first, second))
+        times.increment(pair)
+        if first < second { times_in_order.increment(pair) }
+      }
+    }
+  }
+
+  expect times.size == level.copies * (level.copies - 1) / 2
+  for pair, count in times {
+    expect 35 <= 100 * (times_in_order.get(pair) else 0) / count <= 65
+  }
+}
+
+// The passage is all Greek and nothing else on a sheet is, so this takes out just the texts.
+fn without_texts(pages: [Text]) -> Text {
+  var rest = ""
+  for c in pages.join("").chars {
+    if c is not ' ' | 'α'..='ω' { rest.push_char(c) }
+  }
+
+  rest
+}
+
+test "sheets for different trees differ only in their texts" {
+  level = each(Level.all)
+  letters = "αβγδεζηθ".char_list()
+  greek = List.filled_by(40, at => "{letters[at / 8]}{letters[at % 8]}").join(" ")
+
+  // The seed is printed, and chooses the wear, so each tree is shown under the same one.
+  var by_height = Map<Int, Text>(), shapes = Set<List<Size>>()
+  for seed in 0..20 {
+    puzzle = Puzzle { ..make(greek, level, seed), seed: 0 }
+    shapes.add(puzzle.tree.manuscripts.map(manuscript => manuscript.parent))
+    rest = without_texts(sheet.pages(puzzle, ""))
+    expect by_height.get_or_insert(scraps.break_lines(puzzle).size, rest) == rest
+  }
+
+  // Only sheets with as many lines can be compared, so check that most of them were.
+  expect shapes.size >= 10 and by_height.size <= 2
 }
 
 test "any text makes a puzzle or is refused" (parts: List<Text>, level: Level, seed: Int) {

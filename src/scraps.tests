@@ -14,6 +14,19 @@ test "the lines hold the whole passage, fit, and split no swap" (level: Level, s
   }
 }
 
+// So the breaks depend on what the copies say, and not on which copy says it.
+test "a line ends only where some copy has no room for more" (level: Level, seed: u32) {
+  made = puzzles.make(alice, level, seed)
+  lines = break_lines(made)
+  for line in lines[..lines.size - 1] {
+    next = made.tree.all_mistakes().first_where(mistake => mistake.at == line.to)
+    longer = Line { ..line, to: next?.end() else (line.to + 1) }
+    expect made.tree.manuscripts.any(
+      each => svg.text_width(wording(made, each.mistakes, longer), text_size) > text_width
+    )
+  }
+}
+
 test "a word that's wider than a scrap gets a line to itself" {
   made = puzzles.make("{"m".repeat(60)}. {alice}", :easy, 1)
   expect break_lines(made)[0] == Line { from: 0, to: 1 }

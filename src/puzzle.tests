@@ -24,6 +24,22 @@ test "each level has its copies, its mistakes and its lost copy" (level: Level, 
   expect (surviving_letters(puzzle), mistake_count(puzzle), lost) == expected
 }
 
+test "a tree is neither too plain nor too large, and each scribe slips once or twice" (
+  level: Level,
+  seed: u32,
+) {
+  tree = make(alice, level, seed).tree.manuscripts
+  var generations: List<Int> = [0], childless = 0
+  for at in 1..tree.size {
+    generations.push(generations[tree[at].parent] + 1)
+    if tree.all(other => other.parent != at) { childless += 1 }
+    expect tree[at].mistakes.size - tree[tree[at].parent].mistakes.size is 1 | 2
+  }
+
+  expect generations.max() is some(2..=4)
+  expect childless is 2..=4
+}
+
 test "the shortest passage works with any seed, and one word less with none" (
   level: Level,
   seed: u32,

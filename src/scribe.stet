@@ -10,7 +10,13 @@ pub table Kind | width: Size | verb: Str {
 // `at` is a position in the original, so a mistake is the same value in each copy that has it.
 pub data Mistake { kind: Kind, at: Size }
 
-pub fn Mistake.end(self) -> Int { @at + @kind.width }
+pub fn Mistake.end(self) -> Int {
+  // Many claims use this, so a wrong width would change what they mean.
+  claim result == @at + if @kind is :swap { 2 } else { 1 }
+
+  @at + @kind.width
+}
+
 pub fn Mistake.covers(self, position: Size) -> Bool { @at <= position < @end() }
 
 // Whether at least one word lies between the two.

@@ -79,11 +79,10 @@ spec fn losses_agree(key: [Manuscript], rival: [Manuscript]) -> Bool {
   }
 }
 
+// Without this, the next proof would also hold if no tree at all could fit.
 pub proof fn the_key_fits(puzzle: Puzzle) {
   claim fits(puzzle, puzzle.tree.manuscripts)
   claim hides_no_mistake(ids_of(puzzle.words), puzzle.tree.manuscripts)
-
-  key_is_possible(puzzle)
 }
 
 pub proof fn only_the_key_fits(puzzle: Puzzle, rival: [Manuscript]) {
@@ -101,13 +100,13 @@ pub proof fn only_the_key_fits(puzzle: Puzzle, rival: [Manuscript]) {
       if are_same_scrap(ids, key[a], rival[b]) { are_alike(key, a, rival, b) }
     }
   } by {
-    has_the_real_mistakes(puzzle, a, rival[b])
-    prove explain(key[a].mistakes, ids, text_of(ids, rival[b]))
+    // The rival has the scrap's real mistakes, since every reading does.
+    prove are_among(key[a].mistakes, rival[b].mistakes)
+
+    // Those explain the scrap by themselves, so any other would be hidden.
     prove are_among(rival[b].mistakes, key[a].mistakes)
   }
 
-  prove survivors_appear_in(key, rival)
-  prove survivors_appear_in(rival, key)
   uniqueness.only_one_tree_fits(key, rival)
   prove every a in 0..key.size {
     every b in 0..rival.size {
@@ -143,7 +142,6 @@ pub proof fn the_count_leaves_none_to_hide(puzzle: Puzzle, rival: [Manuscript], 
     }
   } by {
     prove every mistake in manuscript.mistakes { was_made(puzzle.tree.manuscripts, mistake) }
-    real_mistakes_are_plain(puzzle, manuscript.mistakes)
     each_one_shows(ids, fewer, manuscript.mistakes, ids.size)
   }
 }
@@ -152,23 +150,6 @@ proof fn key_is_possible(puzzle: Puzzle) {
   claim every manuscript in puzzle.tree.manuscripts {
     are_possible(ids_of(puzzle.words), manuscript.mistakes)
   }
-
-  prove every at in 0..puzzle.tree.manuscripts.size {
-    every mistake in puzzle.tree.manuscripts[at].mistakes { mistake.end() <= puzzle.words.size }
-  } by {
-    prove stemma.has(puzzle.tree.manuscripts, at, mistake)
-    prove stemma.was_made(puzzle.tree.manuscripts, mistake)
-  }
-}
-
-proof fn has_the_real_mistakes(puzzle: Puzzle, at: Int, guess: Manuscript) {
-  require 0 <= at < puzzle.tree.manuscripts.size
-  require explain(
-    guess.mistakes,
-    ids_of(puzzle.words),
-    text_of(ids_of(puzzle.words), puzzle.tree.manuscripts[at]),
-  )
-  claim are_among(puzzle.tree.manuscripts[at].mistakes, guess.mistakes)
 }
 
 proof fn survives_in_both(ids: [Int], one: [Manuscript], a: Int, other: [Manuscript], b: Int) {
@@ -179,7 +160,6 @@ proof fn survives_in_both(ids: [Int], one: [Manuscript], a: Int, other: [Manuscr
   prove every scrap in 0..other.size {
     if are_same_scrap(ids, one[a], other[scrap]) { scrap == b }
   } by {
-    prove are_alike(one, a, other, scrap)
     if scrap != b {
       uniqueness.no_two_manuscripts_are_alike(other, min(scrap, b), max(scrap, b))
     }

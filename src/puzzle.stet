@@ -93,11 +93,8 @@ fn is_legible(words: [Word], tree: Stemma) -> Bool {
   }
 
   ids = words.map(word => word.id)
-  for at, manuscript in tree.manuscripts {
-    invariant every checked in tree.manuscripts[..at] { shows_all(ids_of(words), checked.mistakes) }
-
+  for manuscript in tree.manuscripts {
     copied = scribe.transcribe(manuscript.mistakes, 0, words.size).map(position => ids[position])
-    prove ids == ids_of(words)
     prove copied == scribe.copy_of(ids, manuscript.mistakes, ids.size)
     if not readings.all_include(ids, copied, manuscript.mistakes) { return false }
   }
@@ -114,12 +111,8 @@ fn grow_tree(level: Level, mistakes: [Mistake], edit rng: Rng) -> Stemma {
 
   loop {
     var tree = Stemma.new()
-    for made, own in deal_mistakes(mistakes, level.copies, edit rng) {
-      invariant tree.manuscripts.size == 1 + made
+    for own in deal_mistakes(mistakes, level.copies, edit rng) {
       invariant tree.manuscripts.count(each => each.is_lost) == 0
-      invariant every mistake: Mistake {
-        if was_made(tree.manuscripts, mistake) { mistakes.has(mistake) }
-      }
 
       // allow(slow-guard): it compares a few dozen mistakes at most
       tree.add_copy(rng.below(tree.manuscripts.size), own)
@@ -193,10 +186,7 @@ pub fn Puzzle.survivors(self) -> List<Size> {
     if not @tree.manuscripts[at].is_lost { survivors.push(at) }
   }
 
-  spec unsorted = survivors
-  sorted = survivors.sorted_by(at => @letters[at])
-  proof permutation_distinct(sorted, unsorted, each => each)
-  sorted
+  survivors.sorted_by(at => @letters[at])
 }
 
 // This is printed on every page, so that a key can be matched to its sheet.

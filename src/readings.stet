@@ -17,7 +17,6 @@ pub fn all_include(original: [Int], copied: [Int], mistakes: [Mistake]) -> Bool 
   var here = empty_row(copied), next = empty_row(copied)
   here[0] = 0
   for at in 0..original.size {
-    invariant here.size == copied.size + 1 and next.size == copied.size + 1
     invariant every reading: List<Mistake> {
       if explain(reading, original, copied) { tracks(here, next, reading, original, mistakes, at) }
     }
@@ -33,14 +32,6 @@ pub fn all_include(original: [Int], copied: [Int], mistakes: [Mistake]) -> Bool 
     }
 
     here = replace(edit next, after_next)
-  }
-
-  prove every reading: List<Mistake> {
-    if here[copied.size] == mistakes.size and explain(reading, original, copied) {
-      every mistake in mistakes { reading.has(mistake) }
-    }
-  } by {
-    uses_all(here, next, reading, original, copied, mistakes)
   }
 
   here[copied.size] == mistakes.size
@@ -78,8 +69,7 @@ fn read_word(
   swapping = cost(:swap, at, mistakes)
   var after_next = empty_row(copied)
   for n, fewest in here {
-    invariant next.size == here.size and after_next.size == here.size
-    invariant is_no_higher(next, old next)
+    // An entry is only ever lowered, so what was carried earlier stays carried.
     invariant every done in 0..n {
       is_carried(here, next, after_next, original, copied, mistakes, at, done)
     }

@@ -31,7 +31,6 @@ pub fn break_lines(puzzle: Puzzle) -> List<Line> {
     // Swapped words stay on one line, or they'd look like two mistakes.
     swapped = Mistake { kind: :swap, at: line.to }
     step = if puzzle.tree.manuscripts.any(each => each.mistakes.has(swapped)) { 2 } else { 1 }
-    prove (step == 2) == was_made(puzzle.tree.manuscripts, swapped)
     if line.from < line.to and not fits(puzzle, Line { ..line, to: line.to + step }) {
       lines.push(line)
       line.from = line.to

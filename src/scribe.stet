@@ -71,7 +71,7 @@ pub fn transcribe(mistakes: [Mistake], from: Size, to: Size) -> List<Int> {
   written
 }
 
-// The rest of this file says what copying is, for claims. It's kept apart from the code above, and
+// The rest of this file says what copying is, for claims. It shares no code with `transcribe`, and
 // also covers mistakes that are side by side, which a visitor may suppose though we never make
 // them.
 
@@ -125,8 +125,5 @@ pub proof fn copy_is_kept(words: [Int], mistakes: [Mistake], count: Int, later: 
   decreases later
   claim copy_of(words, mistakes, count).is_prefix_of(copy_of(words, mistakes, later))
 
-  if count < later {
-    copy_is_kept(words, mistakes, count, later - 1)
-    copy_grows(words, mistakes, later - 1)
-  }
+  if count < later { copy_is_kept(words, mistakes, count, later - 1) }
 }

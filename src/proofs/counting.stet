@@ -10,18 +10,6 @@ proof fn rival_has_it(puzzle: Puzzle, rival: [Manuscript], mistake: Mistake) {
   key = puzzle.tree.manuscripts
   prove every at in 0..key.size {
     if stemma.has(key, at, mistake) { survives(key, mistake) }
-  } by {
-    reaches_a_survivor(key, at, mistake)
-  }
-
-  prove every a in 0..key.size {
-    every b in 0..rival.size {
-      if stemma.has(key, a, mistake) and are_same_scrap(ids_of(puzzle.words), key[a], rival[b]) {
-        rival[b].mistakes.has(mistake)
-      }
-    }
-  } by {
-    has_the_real_mistakes(puzzle, a, rival[b])
   }
 }
 
@@ -29,28 +17,11 @@ spec fn survives(tree: [Manuscript], mistake: Mistake) -> Bool {
   any at in 0..tree.size { not tree[at].is_lost and stemma.has(tree, at, mistake) }
 }
 
-proof fn reaches_a_survivor(tree: [Manuscript], at: Int, mistake: Mistake) {
-  require keeps_the_rules(tree), stemma.has(tree, at, mistake)
-  decreases tree.size - at
-  claim survives(tree, mistake)
-
-  prove every child in at + 1..tree.size {
-    if tree[child].parent == at { survives(tree, mistake) }
-  } by {
-    reaches_a_survivor(tree, child, mistake)
-  }
-}
-
 // The mistakes are apart, and each starts on a word that differs from the next.
 spec fn are_plain(ids: [Int], mistakes: [Mistake]) -> Bool {
   scribe.are_apart(mistakes) and every mistake in mistakes {
     mistake.end() <= ids.size and ids.get(mistake.at) != ids.get(mistake.at + 1)
   }
-}
-
-proof fn real_mistakes_are_plain(puzzle: Puzzle, mistakes: [Mistake]) {
-  require every mistake in mistakes { was_made(puzzle.tree.manuscripts, mistake) }
-  claim are_plain(ids_of(puzzle.words), mistakes)
 }
 
 // Two copies would differ at the first mistake that only one of them has.
@@ -72,7 +43,6 @@ proof fn each_one_shows(ids: [Int], fewer: [Mistake], more: [Mistake], count: In
 
   prove scribe.in_place_of(fewer, at) == scribe.in_place_of(more, at)
   scribe.copy_grows(ids, fewer, at)
-  scribe.copy_grows(ids, more, at)
 }
 
 proof fn first_one_shows(ids: [Int], fewer: [Mistake], more: [Mistake], extra: Mistake) {

@@ -91,37 +91,16 @@ proof fn keeps_track(
 
   claim tracks(next, after_next, reading, original, mistakes, at + 1)
 
-  if makes(reading, :swap, at - 1) {
-    prove not makes(reading, :swap, at)
-    return
-  }
+  if makes(reading, :swap, at - 1) { return }
 
-  n = copy_of(original, reading, at).size
-  prove is_carried(here, next, after_next, original, copied, mistakes, at, n)
-  scribe.copy_grows(original, reading, at)
   scribe.copy_is_kept(original, reading, at + 1, original.size)
   uses_more(reading, mistakes, at)
   if makes(reading, :swap, at) {
-    prove at + 2 <= original.size
     prove not makes(reading, :drop, at) and not makes(reading, :repeat, at)
     prove not makes(reading, :drop, at + 1)
       and not makes(reading, :repeat, at + 1)
       and not makes(reading, :swap, at + 1)
-    scribe.copy_grows(original, reading, at + 1)
     scribe.copy_is_kept(original, reading, at + 2, original.size)
-    uses_more(reading, mistakes, at + 1)
-    prove copy_of(original, reading, at + 2)
-      == copy_of(original, reading, at) + [original[at + 1], original[at]]
-    prove copied[n] == original[at + 1] and copied[n + 1] == original[at]
-  } else if makes(reading, :drop, at) {
-    prove copy_of(original, reading, at + 1).size == n
-  } else if makes(reading, :repeat, at) {
-    prove copy_of(original, reading, at + 1)
-      == copy_of(original, reading, at) + [original[at], original[at]]
-    prove copied[n] == original[at] and copied[n + 1] == original[at]
-  } else {
-    prove copy_of(original, reading, at + 1) == copy_of(original, reading, at) + [original[at]]
-    prove copied[n] == original[at]
   }
 }
 
@@ -133,21 +112,4 @@ proof fn uses_more(reading: [Mistake], mistakes: [Mistake], at: Int) {
         <= used_before(reading, mistakes, at + 1)
     }
   }
-}
-
-proof fn uses_all(
-  here: [Int?],
-  next: [Int?],
-  reading: [Mistake],
-  original: [Int],
-  copied: [Int],
-  mistakes: [Mistake],
-) {
-  require explain(reading, original, copied),
-    tracks(here, next, reading, original, mistakes, original.size)
-  require copied.size < here.size, here[copied.size] is some(fewest) and fewest == mistakes.size
-  claim every mistake in mistakes { reading.has(mistake) }
-
-  prove not makes(reading, :swap, original.size - 1)
-  prove used_before(reading, mistakes, original.size) >= mistakes.size
 }

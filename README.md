@@ -26,16 +26,24 @@ The exit code is 1 if the passage is too short or too repetitive, 2 for a wrong 
 
 ## How sure the puzzles are
 
-**Proved** (src/uniqueness.stet and src/scribe.stet):
-- Only one tree fits the surviving copies' mistakes. Any tree that keeps the first three rules below, with however many lost copies, has the same manuscripts with the same parents. Getting from the texts to those mistakes is the fourth rule.
-- Mistakes that have a word between them each have their full effect on their own words, and change no others. Joining the words into lines is only tested.
+**Proved** of every puzzle that the program makes:
+- **The key's tree fits the scraps' texts, and no other does** (src/answer.stet). Take any tree that keeps the rules on the sheet, with however many lost copies, and whose survivors read the same as the scraps. It has the key's manuscripts, with the same mistakes, the same parents and the same one lost. That's proved for a tree with no more mistakes than the sheet says, and also for any tree whose mistakes all show. One of those is needed, or a scribe might have swapped "had had".
+- **The letters and the lost copy** (src/puzzle.stet). No two manuscripts share a letter. O is the original, and X is the lost copy and no other. One copy is lost on the levels that say so, and none on the rest.
+- **The mistakes** (src/scribe.stet, src/placement.stet and src/stemma.stet). Each has its full effect on its own words, and changes no others. None falls on a word that appears again within two words. The list that the sheet counts and the key numbers has each one once, in the order of the passage.
+- **The lines** (src/scraps.stet). They hold each word of the passage once, in order, and never split a swap.
 
-**Checked on every run,** with a proof that no puzzle gets past the checks without keeping these rules (src/stemma.stet and src/puzzle.stet):
+**Checked on every run,** with a proof that the checks are enough, and that no puzzle gets past them without keeping these rules (src/stemma.stet, src/readings.stet and src/puzzle.stet):
 1. A copy has all its parent's mistakes, and at least one more.
-2. No mistake arises twice, and a copy's mistakes have a word between them.
+2. No mistake arises twice, and any two have a word between them, even on different branches.
 3. A lost copy was copied at least twice.
-4. Every way to explain a scrap's text includes all its real mistakes. That check itself is only tested, against trying every way to copy a short text.
+4. Every way to explain a scrap's text by drops, repeats and swaps includes all its real mistakes.
+
+**Where the proofs stop.** They're about the order of a copy's words, and not about the SVG that shows it. Words that are typed the same are proved to count as the same, but that "The" and "the," do too is only tested. The proofs would all hold if every passage were refused.
 
 **Only tested:**
-- The pages. test/solve.py reads the SVG files of 240 puzzles, solves each sheet by trying every tree, and expects just one answer: the tree and the table that the key draws.
-- That a long enough passage gets a puzzle, that the scraps' letters are shuffled, and that saving doesn't overwrite or mix pages.
+- The pages. test/solve.py reads the SVG files of 240 puzzles, solves each sheet by trying every tree, and expects just one answer. It compares that with each scrap's lines, the sheet's counts and blank table, the key's tree, cards and table, and "How we know that X existed".
+- That nothing on a sheet but the texts shows who copied whom. Sheets for different trees, with as many lines, are the same once their texts are taken out. The line breaks follow from the texts, and the letters are shuffled.
+- That a long enough passage gets a puzzle with the right number of mistakes, and that one that's too short or too repetitive is refused.
+- That saving doesn't overwrite or mix pages, and leaves all of them or none after a kill, a power cut or a failing disk.
+
+No test looks at how a browser draws the pages. A passage that has invisible marks to force its direction may be drawn in another order than the one that's proved.

@@ -35,6 +35,18 @@ test "a word that runs against the passage isn't swapped, though others are" {
   expect swapped.keys().sorted() == [0, 1, 2, 3, 4, 5, 6]
 }
 
+// Without the second word, a browser joins its neighbors up, and prints them the other way around.
+test "the word that keeps a foreign word from another, or from a number, isn't dropped" {
+  words = passage.split(
+    each("Windows או Linux אחת שתיים שלוש ארבע חמש", "תהלים chapter 23 one two three four five")
+  )
+
+  for seed in 0..100 {
+    var rng = random.new(seed)
+    expect not choose(words, 3, edit rng).has(Mistake { kind: :drop, at: 1 })
+  }
+}
+
 type Letter = Int where 0 <= it <= 9
 type Letters = List<Letter> where it.size <= 40
 

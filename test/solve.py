@@ -287,4 +287,5 @@ def main():
                 raise
 
 
-main()
+if __name__ == "__main__":
+    main()

@@ -1,0 +1,115 @@
+#!/usr/bin/env python3
+"""Has Chromium draw sheets, and checks that a visitor would see what the program wrote.
+
+The proofs and solve.py take a line's words in the order that they're typed. A browser reorders a
+line that runs both ways.
+"""
+import glob
+import html
+import json
+import os
+import random
+import re
+import shutil
+import subprocess
+import sys
+
+from solve import LEVELS, readings
+
+LATIN, HEBREW, ARABIC = "abcdefghik", "אבגדהוזחטי", "ابتثجحخدذر"
+DIGITS, ARABIC_DIGITS = "0123456789", "٠١٢٣٤٥٦٧٨٩"
+
+# For each sheet, this gives each manuscript's words as they're typed and as they're drawn.
+MEASURE = r"""
+function measure(line) {
+  const words = [...line.textContent.matchAll(/\S*?([\p{L}\p{N}]+)\S*/gu)].map(found => {
+    const range = new Range(), start = found.index + found[0].indexOf(found[1]);
+    range.setStart(line.firstChild, start);
+    range.setEnd(line.firstChild, start + found[1].length);
+    return { text: found[1], x: range.getBoundingClientRect().x };
+  });
+  const way = line.getAttribute("direction") == "rtl" ? -1 : 1;
+  return {
+    typed: words.map(word => word.text),
+    drawn: words.sort((a, b) => way * (a.x - b.x)).map(word => word.text),
+  };
+}
+
+document.body.textContent = JSON.stringify([...document.querySelectorAll("section")].map(sheet =>
+  [...sheet.querySelectorAll(".manuscript")].map(scrap =>
+    [...scrap.querySelectorAll("text")].filter((_, at) => at > 0 && at % 2 == 0).map(measure))));
+"""
+
+
+def mixed_passage(rng):
+    """Returns different words, which are mostly in one script."""
+    own = rng.choice([LATIN, HEBREW, ARABIC])
+    others = [LATIN, HEBREW, ARABIC, DIGITS, DIGITS, ARABIC_DIGITS]
+    alphabets = [own] * 22 + rng.choices(others, k=20)
+    rng.shuffle(alphabets)
+
+    # Scribes keep off punctuated words where they can, so some passages have no others.
+    forms = rng.choice([["{}"], ["{},"] * 6 + ["{}.", "{} —", "“{}”", "({}", "{})", "({})"]])
+
+    # The last words leave room for every level's mistakes, wherever the others fell.
+    return " ".join(
+        rng.choice(forms).format("".join(alphabet[int(digit)] for digit in str(number)))
+        for number, alphabet in enumerate(alphabets + [own] * 20, 10)
+    )
+
+
+def make_sheet(passage, level, seed):
+    command = [os.environ["PROGRAM"], "--out", "out", "--level", level, "--seed", str(seed)]
+    subprocess.run(command, input=passage.encode(), stdout=subprocess.DEVNULL, check=True)
+    pages = [open(name, encoding="utf-8").read() for name in sorted(glob.glob("out/sheet-*"))]
+    shutil.rmtree("out")
+    return f"<section>{''.join(pages)}</section>"
+
+
+def draw(sheets):
+    with open("sheets.html", "w", encoding="utf-8") as page:
+        page.write(f"<meta charset=utf-8><body>{''.join(sheets)}<script>{MEASURE}</script>")
+
+    # Chromium's sandbox doesn't start for root, and it's given only our own pages.
+    flags = ["--headless", "--no-sandbox", "--user-data-dir=profile", "--dump-dom"]
+    ran = subprocess.run(["chromium", *flags, "sheets.html"], capture_output=True, timeout=240)
+    assert ran.returncode == 0, ran.stderr
+    return json.loads(html.unescape(re.search("<body>(.*)</body>", ran.stdout.decode())[1]))
+
+
+def mistakes(original, scrap):
+    """Returns each way to read the scrap, as the words that went wrong and how they did."""
+    return [
+        {(verb, *sorted(original[at : at + (2 if verb == "swapped" else 1)])) for at, verb in each}
+        for each in readings(original, scrap)
+    ]
+
+
+def problems(manuscripts):
+    original, *scraps = manuscripts
+    for scrap in scraps:
+        for model, line in zip(original, scrap, strict=True):
+            made = mistakes(model["typed"], line["typed"])
+            seen = mistakes(model["drawn"], line["drawn"])
+            if len(made) != 1 or seen != made:
+                yield f"{line['typed']} has {made}, but is drawn as if it had {seen}"
+
+
+def main():
+    if not shutil.which("chromium"):
+        with open(os.environ["SKIP_FILE"], "w") as reason:
+            reason.write("Chromium isn't installed")
+        return
+
+    cases = [(mixed_passage(random.Random(seed)), LEVELS[seed % 4], seed) for seed in range(120)]
+    drawn = draw([make_sheet(*case) for case in cases])
+    failures = [
+        f"--level {level} --seed {seed}: {passage}\n{problem}"
+        for (passage, level, seed), manuscripts in zip(cases, drawn, strict=True)
+        if (problem := next(problems(manuscripts), None))
+    ]
+    if failures:
+        sys.exit(f"{failures[0]}\n{len(failures)} of {len(cases)} sheets are drawn wrong")
+
+
+main()

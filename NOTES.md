@@ -24,4 +24,5 @@
 - A swap is of two neighboring words. A scribe makes one or two mistakes, and a short passage gets fewer, down to one each.
 - A tree has two to four generations of copies, and two to four copies that nobody copied.
 - A passage is refused as too repetitive after 200 tries that each break rule 3.
-- A passage that's mostly in a right-to-left script is set from right to left. A word that runs the other way from its passage is never swapped, since the swap might not show in print.
+- A passage that's mostly in a right-to-left script is set from right to left.
+- No mistake falls on a word that runs the other way from its passage, on the numbers that follow it or on the next word, since it could reorder the printed line. In such a passage none falls on a word with a bracket either, so it needs more than the fewest words.

@@ -60,13 +60,41 @@ pub spec fn has_no_twin(words: [Word], at: Int) -> Bool {
 
 // Whether most of the words are in a script that runs from right to left.
 pub fn is_right_to_left(words: [Word]) -> Bool {
-  2 * words.count(word => word.text.char_list().any(c => runs_right_to_left(c))) > words.size
+  2 * words.count(word => word.has(runs_right_to_left)) > words.size
 }
 
-// Whether the word has a letter that runs the other way from a line in this direction.
-pub fn Word.runs_against(self, is_line_right_to_left: Bool) -> Bool {
-  @text.char_list()
-    .any(c => unicode.is_letter(c) and runs_right_to_left(c) != is_line_right_to_left)
+// Returns, for each word, whether it can go wrong without moving any other word in print.
+//
+// A browser draws foreign words, which run against their line, as one block with any numbers that
+// follow. In Hebrew, "Windows 95" and "95 Windows" look the same, and "Windows או Linux" without
+// its middle word looks swapped too. So the block has to stay as it is, and so does the word that
+// ends it. So do brackets, since one that's paired outside a block splits it.
+pub fn are_steady(words: [Word]) -> List<Bool> {
+  is_line_right_to_left = is_right_to_left(words)
+  is_foreign = words.map(word => word.has(c => runs_against(c, is_line_right_to_left)))
+  has_blocks = is_foreign.has(true)
+  var steady = List<Bool>(), follows_block = false
+  for at, word in words {
+    steady.push(not (is_foreign[at] or follows_block or (has_blocks and word.has(is_bracket))))
+    follows_block = is_foreign[at] or (follows_block and not word.has(unicode.is_letter))
+  }
+
+  steady
+}
+
+fn Word.has(self, is_wanted: fn(Char) -> Bool) -> Bool { @text.char_list().any(is_wanted) }
+
+fn is_bracket(c: Char) -> Bool {
+  unicode.category(c) is :open_punctuation | :close_punctuation
+}
+
+fn runs_against(c: Char, is_line_right_to_left: Bool) -> Bool {
+  if is_line_right_to_left { runs_left_to_right(c) } else { runs_right_to_left(c) }
+}
+
+fn runs_left_to_right(c: Char) -> Bool {
+  is_shared = unicode.script(c) is :common | :inherited
+  (unicode.is_letter(c) or not is_shared) and not runs_right_to_left(c)
 }
 
 fn runs_right_to_left(c: Char) -> Bool {

@@ -35,3 +35,23 @@ test "a passage runs the way that most of its words do" {
   expect is_right_to_left(split("בראשית ברא (Genesis)"))
   expect not is_right_to_left(split("בראשית is the first word"))
 }
+
+fn steady_words(text: Str) -> Text {
+  words = split(text)
+  is_steady = are_steady(words)
+  List.filled_by(words.size, at => if is_steady[at] { words[at].text } else { "_" }).join(" ")
+}
+
+test "a foreign word holds the numbers after it in place, and the next word too" {
+  expect steady_words("it opens at 1 תהלים 23 — chapter 2 of the book")
+    == "it opens at 1 _ _ _ _ 2 of the book"
+  expect steady_words("יש מחשב Windows 95 בכל חדר") == "יש מחשב _ _ _ חדר"
+  expect steady_words("on pages ١ and ٢ of it") == "on pages _ _ _ _ it"
+  expect steady_words("في سنة ١٩٤٨ أو 1949 فقط") == "في سنة ١٩٤٨ أو 1949 فقط"
+}
+
+test "brackets are held in place only in a passage that runs both ways" {
+  // A second "ch)" would pair with the first bracket, and split the block that it's in.
+  expect steady_words("cb تت 23 (تج 25. (cg ch) ci and so on") == "cb _ _ _ _ _ _ ci and so on"
+  expect steady_words("one (two three) four") == "one (two three) four"
+}

@@ -4,7 +4,7 @@ import ./passage { Word }
 import ./scribe { Kind, Mistake }
 
 // Returns the most mistakes that fit in the passage.
-pub fn capacity(words: [Word]) -> Int { room_left(distinct_positions(words), []) }
+pub fn capacity(words: [Word]) -> Int { room_left(usable_positions(words), []) }
 
 // Returns `count` mistakes that are clear of each other. The kinds take turns, as far as there's
 // room for swaps.
@@ -13,10 +13,8 @@ pub fn choose(words: [Word], count: Size, edit rng: Rng) -> List<Mistake> {
   claim result.size == count
   claim every mistake in result { avoids_twins(words, mistake) }
 
-  positions = distinct_positions(words)
-  is_right_to_left = passage.is_right_to_left(words)
-  possible =
-    possible_mistakes(positions).filter(mistake => shows_in_print(words, mistake, is_right_to_left))
+  positions = usable_positions(words)
+  possible = possible_mistakes(positions)
   kinds = rng.sample(Kind.all, Kind.all.size)
   var chosen = List<Mistake>()
   for turn in 0..count {
@@ -39,12 +37,13 @@ pub spec fn avoids_twins(words: [Word], mistake: Mistake) -> Bool {
   passage.has_no_twin(words, mistake.at) and passage.has_no_twin(words, mistake.end() - 1)
 }
 
-fn distinct_positions(words: [Word]) -> List<Size> {
+fn usable_positions(words: [Word]) -> List<Size> {
   claim every at in result { passage.has_no_twin(words, at) }
 
+  is_steady = passage.are_steady(words)
   var positions = List<Size>()
   for at in 0..words.size {
-    if passage.is_distinct(words, at) { positions.push(at) }
+    if is_steady[at] and passage.is_distinct(words, at) { positions.push(at) }
   }
 
   positions
@@ -62,13 +61,6 @@ fn possible_mistakes(positions: [Size]) -> List<Mistake> {
   }
 
   mistakes
-}
-
-// A browser reorders a line that runs both ways, and that can undo a swap. In a line of Hebrew,
-// "Windows 95" and "95 Windows" look just the same.
-fn shows_in_print(words: [Word], mistake: Mistake, is_right_to_left: Bool) -> Bool {
-  mistake.kind is not :swap
-    or not words[mistake.at..mistake.end()].any(word => word.runs_against(is_right_to_left))
 }
 
 fn touches_punctuation(words: [Word], mistake: Mistake) -> Bool {

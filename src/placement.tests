@@ -38,7 +38,7 @@ test "a word that runs against the passage isn't swapped, though others are" {
 // Without the second word, a browser joins its neighbors up, and prints them the other way around.
 test "the word that keeps a foreign word from another, or from a number, isn't dropped" {
   words = passage.split(
-    each("Windows או Linux אחת שתיים שלוש ארבע חמש", "תהלים chapter 23 one two three four five")
+    each("Windows או Linux אחת שתיים שלוש ארבע חמש שש", "תהלים chapter 23 one two three four five")
   )
 
   for seed in 0..100 {

@@ -55,3 +55,8 @@ test "brackets are held in place only in a passage that runs both ways" {
   expect steady_words("cb تت 23 (تج 25. (cg ch) ci and so on") == "cb _ _ _ _ _ _ ci and so on"
   expect steady_words("one (two three) four") == "one (two three) four"
 }
+
+test "a passage in an ancient script, or with many numbers, can run from right to left" {
+  // These are Imperial Aramaic, Phoenician and Hebrew.
+  expect is_right_to_left(split(each("𐡌𐡋𐡊 𐡔𐡋𐡌 𐡁𐡉𐡕", "𐤌𐤋𐤊 𐤔𐤋𐤌 𐤁𐤉𐤕", "1 אלף — 2 בית —")))
+}

@@ -13,6 +13,7 @@ import re
 import shutil
 import subprocess
 import sys
+import unicodedata
 
 from solve import LEVELS, readings
 
@@ -28,8 +29,9 @@ function measure(line) {
     range.setEnd(line.firstChild, start + found[1].length);
     return { text: found[1], x: range.getBoundingClientRect().x };
   });
-  const way = line.getAttribute("direction") == "rtl" ? -1 : 1;
+  const direction = line.getAttribute("direction"), way = direction == "rtl" ? -1 : 1;
   return {
+    direction,
     typed: words.map(word => word.text),
     drawn: words.sort((a, b) => way * (a.x - b.x)).map(word => word.text),
   };
@@ -39,6 +41,26 @@ document.body.textContent = JSON.stringify([...document.querySelectorAll("sectio
   [...sheet.querySelectorAll(".manuscript")].map(scrap =>
     [...scrap.querySelectorAll("text")].filter((_, at) => at > 0 && at % 2 == 0).map(measure))));
 """
+
+
+def right_to_left_alphabets():
+    """Returns ten letters from each script that Python knows to run from right to left."""
+    scripts = {}
+    for letter in map(chr, range(sys.maxunicode)):
+        if letter.isalpha() and unicodedata.bidirectional(letter) in ("R", "AL"):
+            script = re.split(" LETTER| CAPITAL| SMALL| SYLLABLE", unicodedata.name(letter))[0]
+            scripts.setdefault(script, []).append(letter)
+    return [letters[:10] for letters in scripts.values() if len(letters) >= 10]
+
+
+def spell(number, alphabet):
+    return "".join(alphabet[int(digit)] for digit in str(number))
+
+
+def two_script_passage(own, foreign):
+    """Returns a passage that has a foreign word, one of its own and a number, again and again."""
+    alphabets = [foreign, own, DIGITS, foreign, own, own, own] * 7
+    return " ".join(spell(number, alphabet) for number, alphabet in enumerate(alphabets, 10))
 
 
 def mixed_passage(rng):
@@ -53,7 +75,7 @@ def mixed_passage(rng):
 
     # The last words leave room for every level's mistakes, wherever the others fell.
     return " ".join(
-        rng.choice(forms).format("".join(alphabet[int(digit)] for digit in str(number)))
+        rng.choice(forms).format(spell(number, alphabet))
         for number, alphabet in enumerate(alphabets + [own] * 20, 10)
     )
 
@@ -87,6 +109,11 @@ def mistakes(original, scrap):
 
 def problems(manuscripts):
     original, *scraps = manuscripts
+    kinds = [unicodedata.bidirectional(word[0]) for line in original for word in line["typed"]]
+    direction = "rtl" if kinds.count("R") + kinds.count("AL") > kinds.count("L") else "ltr"
+    if any(line["direction"] != direction for line in original):
+        yield f"it should be set {direction}"
+
     for scrap in scraps:
         for model, line in zip(original, scrap, strict=True):
             made = mistakes(model["typed"], line["typed"])
@@ -101,7 +128,11 @@ def main():
             reason.write("Chromium isn't installed")
         return
 
-    cases = [(mixed_passage(random.Random(seed)), LEVELS[seed % 4], seed) for seed in range(120)]
+    passages = [mixed_passage(random.Random(seed)) for seed in range(120)]
+    for alphabet in right_to_left_alphabets():
+        passages += [two_script_passage(LATIN, alphabet), two_script_passage(alphabet, LATIN)]
+
+    cases = [(passage, LEVELS[seed % 4], seed) for seed, passage in enumerate(passages)]
     drawn = draw([make_sheet(*case) for case in cases])
     failures = [
         f"--level {level} --seed {seed}: {passage}\n{problem}"

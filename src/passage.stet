@@ -58,9 +58,10 @@ pub spec fn has_no_twin(words: [Word], at: Int) -> Bool {
   }
 }
 
-// Whether most of the words are in a script that runs from right to left.
+// Whether more of the words run from right to left than the other way. A number does neither.
 pub fn is_right_to_left(words: [Word]) -> Bool {
-  2 * words.count(word => word.has(runs_right_to_left)) > words.size
+  words.count(word => word.has(runs_right_to_left))
+    > words.count(word => word.has(runs_left_to_right))
 }
 
 // Returns, for each word, whether it can go wrong without moving any other word in print.
@@ -97,6 +98,8 @@ fn runs_left_to_right(c: Char) -> Bool {
   (unicode.is_letter(c) or not is_shared) and not runs_right_to_left(c)
 }
 
+// Unicode keeps these ranges for right-to-left scripts, including any that it has yet to add.
 fn runs_right_to_left(c: Char) -> Bool {
-  unicode.script(c) is :arabic | :hebrew | :syriac | :thaana | :nko | :samaritan | :mandaic | :adlam
+  Int(c) is 0x590..=0x8ff | 0xfb1d..=0xfdff | 0xfe70..=0xfefc | 0x10800..=0x10fff
+    | 0x1e800..=0x1efff
 }

@@ -60,3 +60,13 @@ test "a passage in an ancient script, or with many numbers, can run from right t
   // These are Imperial Aramaic, Phoenician and Hebrew.
   expect is_right_to_left(split(each("𐡌𐡋𐡊 𐡔𐡋𐡌 𐡁𐡉𐡕", "𐤌𐤋𐤊 𐤔𐤋𐤌 𐤁𐤉𐤕", "1 אלף — 2 בית —")))
 }
+
+test "a mark that forces the direction of several words isn't kept" {
+  expect texts("to \u{202e}get very \u{202c} tired") == ["to", "get", "very", "tired"]
+  expect texts("אל \u{2066}New York\u{2069} בספינה") == ["אל", "New", "York", "בספינה"]
+}
+
+test "a mark that stands for a foreign letter holds words in place as one does" {
+  expect steady_words("the years\u{200f} 1914 1918 were long") == "the _ _ _ _ long"
+  expect steady_words("כל השנים\u{200e} 1914 1918 היו ארוכות") == "כל _ _ _ _ ארוכות"
+}

@@ -19,6 +19,7 @@ from solve import LEVELS, readings
 
 LATIN, HEBREW, ARABIC = "abcdefghik", "אבגדהוזחטי", "ابتثجحخدذر"
 DIGITS, ARABIC_DIGITS = "0123456789", "٠١٢٣٤٥٦٧٨٩"
+DIRECTION_MARKS = "\u061c\u200e\u200f\u202a\u202b\u202c\u202d\u202e\u2066\u2067\u2068\u2069"
 
 # For each sheet, this gives each manuscript's words as they're typed and as they're drawn.
 MEASURE = r"""
@@ -80,6 +81,18 @@ def mixed_passage(rng):
     )
 
 
+def marked_passage(rng):
+    """Returns a passage with invisible direction marks, on its words and between them."""
+    own = rng.choice([LATIN, HEBREW])
+    alphabets = [own] * 25 + [DIGITS] * 15
+    rng.shuffle(alphabets)
+    forms = ["{word},"] * 6 + ["{mark}{word},", "{word},{mark}", "{word}, {mark}"]
+    return " ".join(
+        rng.choice(forms).format(word=spell(number, alphabet), mark=rng.choice(DIRECTION_MARKS))
+        for number, alphabet in enumerate(alphabets + [own] * 30, 10)
+    )
+
+
 def make_sheet(passage, level, seed):
     command = [os.environ["PROGRAM"], "--out", "out", "--level", level, "--seed", str(seed)]
     subprocess.run(command, input=passage.encode(), stdout=subprocess.DEVNULL, check=True)
@@ -129,6 +142,7 @@ def main():
         return
 
     passages = [mixed_passage(random.Random(seed)) for seed in range(120)]
+    passages += [marked_passage(random.Random(seed)) for seed in range(80)]
     for alphabet in right_to_left_alphabets():
         passages += [two_script_passage(LATIN, alphabet), two_script_passage(alphabet, LATIN)]
 

@@ -13,8 +13,9 @@ pub fn split(text: Str) -> List<Word> {
     every b in result { a.text != b.text or a.id == b.id }
   }
 
+  plain = without_direction_spans(text.trim_prefix("\u{feff}"))
   var ids = Map<Text, Int>(), words = List<Word>()
-  for word in unicode.words(text.trim_prefix("\u{feff}")) {
+  for word in unicode.words(plain) {
     invariant every earlier in words { ids.get(spelling(earlier.text)) == earlier.id }
 
     if word.char_list().all(c => unicode.is_default_ignorable(c)) { continue }
@@ -23,6 +24,17 @@ pub fn split(text: Str) -> List<Word> {
   }
 
   words
+}
+
+// Leaves out the invisible marks that open and close a stretch of text in one direction. They come
+// in pairs, which a scribe or a line break would part.
+fn without_direction_spans(text: Str) -> Text {
+  var kept = ""
+  for c in text.chars {
+    if c is not '\u{202a}'..='\u{202e}' | '\u{2066}'..='\u{2069}' { kept.push_char(c) }
+  }
+
+  kept
 }
 
 // Returns the word without its capitals, its punctuation or anything invisible.
@@ -89,8 +101,16 @@ fn is_bracket(c: Char) -> Bool {
   unicode.category(c) is :open_punctuation | :close_punctuation
 }
 
+// These are invisible, and a browser treats each as a letter that runs that way.
+const left_to_right_mark: Char = '\u{200e}'
+const right_to_left_mark: Char = '\u{200f}'
+
 fn runs_against(c: Char, is_line_right_to_left: Bool) -> Bool {
-  if is_line_right_to_left { runs_left_to_right(c) } else { runs_right_to_left(c) }
+  if is_line_right_to_left {
+    runs_left_to_right(c) or c == left_to_right_mark
+  } else {
+    runs_right_to_left(c) or c == right_to_left_mark
+  }
 }
 
 fn runs_left_to_right(c: Char) -> Bool {

@@ -10,6 +10,14 @@ test "only text that's too wide is squeezed" {
   expect not text(0, 0, "honor", narrow).xml().contains("textLength")
 }
 
+// DejaVu Sans draws this a quarter wider than the estimate.
+test "text that Times has no letters for is held to the width that was allowed for it" {
+  armenian = "բանականություն ու խիղճ և և միմյանց"
+  expect text(0, 0, armenian, Style {}).xml().contains("textLength=\"{text_width(armenian, 16)}\"")
+}
+
+expect text_width("ЖШЩЮ", 100) >= 394  // That's its width in Times.
+
 expect paragraph("moon moon moon", Style { size: 15, max_width: 80 }).height == 2 * 20
 
 test "a block that doesn't fit starts a new page" {

@@ -2,7 +2,7 @@
 """Has Chromium draw sheets, and checks that a visitor would see what the program wrote.
 
 The proofs and solve.py take a line's words in the order that they're typed. A browser reorders a
-line that runs both ways.
+line that runs both ways, and gives it the width of whichever font has its letters.
 """
 import glob
 import html
@@ -17,11 +17,12 @@ import unicodedata
 
 from solve import LEVELS, readings
 
+SCRAP_WIDTH = 364
 LATIN, HEBREW, ARABIC = "abcdefghik", "אבגדהוזחטי", "ابتثجحخدذر"
 DIGITS, ARABIC_DIGITS = "0123456789", "٠١٢٣٤٥٦٧٨٩"
 DIRECTION_MARKS = "\u061c\u200e\u200f\u202a\u202b\u202c\u202d\u202e\u2066\u2067\u2068\u2069"
 
-# For each sheet, this gives each manuscript's words as they're typed and as they're drawn.
+# For each line of each manuscript, this gives its ends, and its words as typed and as drawn.
 MEASURE = r"""
 function measure(line) {
   const words = [...line.textContent.matchAll(/\S*?([\p{L}\p{N}]+)\S*/gu)].map(found => {
@@ -33,6 +34,8 @@ function measure(line) {
   const direction = line.getAttribute("direction"), way = direction == "rtl" ? -1 : 1;
   return {
     direction,
+    left: line.getBBox().x,
+    right: line.getBBox().x + line.getBBox().width,
     typed: words.map(word => word.text),
     drawn: words.sort((a, b) => way * (a.x - b.x)).map(word => word.text),
   };
@@ -44,14 +47,15 @@ document.body.textContent = JSON.stringify([...document.querySelectorAll("sectio
 """
 
 
-def right_to_left_alphabets():
-    """Returns ten letters from each script that Python knows to run from right to left."""
+def all_alphabets():
+    """Returns ten letters from each script that Python knows, no two of which read the same."""
     scripts = {}
-    for letter in map(chr, range(sys.maxunicode)):
-        if letter.isalpha() and unicodedata.bidirectional(letter) in ("R", "AL"):
-            script = re.split(" LETTER| CAPITAL| SMALL| SYLLABLE", unicodedata.name(letter))[0]
-            scripts.setdefault(script, []).append(letter)
-    return [letters[:10] for letters in scripts.values() if len(letters) >= 10]
+    for letter in filter(str.isalpha, map(chr, range(sys.maxunicode))):
+        script = re.split(" LETTER| CAPITAL| SMALL| SYLLAB", unicodedata.name(letter, ""))[0]
+        plain = unicodedata.normalize("NFKC", letter).casefold()
+        scripts.setdefault(script, {}).setdefault(plain, letter)
+    alphabets = [list(letters.values()) for script, letters in scripts.items() if script]
+    return [letters[:10] for letters in alphabets if len(letters) >= 10]
 
 
 def spell(number, alphabet):
@@ -129,6 +133,9 @@ def problems(manuscripts):
 
     for scrap in scraps:
         for model, line in zip(original, scrap, strict=True):
+            if line["left"] < 0 or line["right"] > SCRAP_WIDTH:
+                yield f"{line['typed']} is drawn from {line['left']} to {line['right']}"
+
             made = mistakes(model["typed"], line["typed"])
             seen = mistakes(model["drawn"], line["drawn"])
             if len(made) != 1 or seen != made:
@@ -143,8 +150,10 @@ def main():
 
     passages = [mixed_passage(random.Random(seed)) for seed in range(120)]
     passages += [marked_passage(random.Random(seed)) for seed in range(80)]
-    for alphabet in right_to_left_alphabets():
-        passages += [two_script_passage(LATIN, alphabet), two_script_passage(alphabet, LATIN)]
+    for alphabet in all_alphabets():
+        passages.append(" ".join(spell(number, alphabet) * 3 for number in range(10, 30)))
+        if unicodedata.bidirectional(alphabet[0]) in ("R", "AL"):
+            passages += [two_script_passage(LATIN, alphabet), two_script_passage(alphabet, LATIN)]
 
     cases = [(passage, LEVELS[seed % 4], seed) for seed, passage in enumerate(passages)]
     drawn = draw([make_sheet(*case) for case in cases])

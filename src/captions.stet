@@ -45,7 +45,6 @@ pub fn Caption.label(self) -> Text { "{@number} · {@mistake.kind.verb}" }
 pub fn Caption.quote(self, x: Int, y: Int, style: Style) -> Html {
   decoration: Literal = if @mistake.kind is :drop { "line-through" } else { "underline" }
   marked: Html = "<tspan fill='{svg.red}' text-decoration='{decoration}'>{@changed}</tspan>"
-  width = svg.text_width(@before + @changed + @after, style.size)
   directed = Style { ..style, is_right_to_left: @is_right_to_left }
-  svg.marked_text(x, y, "{@before}{marked}{@after}", width, directed)
+  svg.marked_text(x, y, "{@before}{marked}{@after}", @before + @changed + @after, directed)
 }

@@ -40,24 +40,35 @@ fn percent_of_em(c: Char) -> Int {
     'i' | 'j' | 'l' | 't' | ':' | ';' | '\'' => 28
     'f' | 'r' | 'I' | '!' | '-' | '(' | ')' | '‘' | '’' => 34
     'a' | 'c' | 'e' | 's' | 'z' | '?' | '"' | '“' | '”' => 45
-    'm' | 'w' | '&' => 78
-    'M' | 'W' | '—' | '…' | '@' | '%' => 100
+    'm' | 'w' | '&' | 'æ' | 'œ' | 'ж' | 'ш' | 'щ' | 'ы' | 'ю' => 78
+    'M' | 'W' | '—' | '…' | '@' | '%' | 'Æ' | 'Œ' | 'Ж' | 'М' | 'Ш' | 'Щ' | 'Ы' | 'Ю' => 100
     'a'..='z' | '0'..='9' => 50
     else => if unicode.is_upper(c) { 75 } else { 56 * unicode.char_width(c) }
   }
 }
 
-pub fn text(x: Int, y: Int, words: Str, style: Style) -> Html {
-  marked_text(x, y, "{words}", text_width(words, style.size), style)
+// Times has only these scripts, so a browser draws other letters in a font of its own choice. East
+// Asian ones are square in any font, and a modifier is a small mark such as an apostrophe.
+fn has_unknown_width(c: Char) -> Bool {
+  unicode.is_letter(c)
+    and unicode.script(c) is not :latin | :greek | :cyrillic | :hebrew | :arabic
+    and unicode.char_width(c) < 2
+    and unicode.category(c) is not :modifier_letter
 }
 
-// Like `text`, for words with markup among them, whose natural width is `width`.
-pub fn marked_text(x: Int, y: Int, words: Html, width: Int, style: Style) -> Html {
-  squeezed: Int? = if width > style.max_width { style.max_width } else { none }
+pub fn text(x: Int, y: Int, words: Str, style: Style) -> Html {
+  marked_text(x, y, "{words}", words, style)
+}
+
+// Like `text`, for words with markup among them, which read as `plain` without it.
+pub fn marked_text(x: Int, y: Int, words: Html, plain: Str, style: Style) -> Html {
+  width = text_width(plain, style.size)
+  may_overrun = width > style.max_width or plain.char_list().any(has_unknown_width)
+  forced_width: Int? = if may_overrun { min(width, style.max_width) } else { none }
   direction = if style.is_right_to_left { "rtl" } else { "ltr" }
   """
     <text x="{x}" y="{y}" font-size="{style.size}" fill="{style.color}" direction="{direction}"
-      text-anchor="{style.anchor.name}" textLength="{squeezed}"
+      text-anchor="{style.anchor.name}" textLength="{forced_width}"
       lengthAdjust="spacingAndGlyphs">{words}</text>
     """
 }

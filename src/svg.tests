@@ -4,7 +4,7 @@ test "text is escaped" {
   expect text(0, 0, "<b> & co", Style {}).xml().ends_with(">&lt;b&gt; &amp; co</text>")
 }
 
-test "only text that's too wide is squeezed" {
+test "text in Times is squeezed only if it's too wide" {
   narrow = Style { max_width: 50 }
   expect text(0, 0, "honorificabilitudinitatibus", narrow).xml().contains("textLength=\"50\"")
   expect not text(0, 0, "honor", narrow).xml().contains("textLength")

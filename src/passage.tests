@@ -25,6 +25,10 @@ test "words that read the same share an id" {
   expect ids("caf\u{e9} cafe\u{301} cafe \u{fb01}n fin") == [0, 0, 1, 2, 2]
 }
 
+test "a doubled Turkish word has a twin, though it starts with a capital" {
+  expect ids("Işıl ışıl İyi iyi") == [0, 0, 1, 1]
+}
+
 test "a word with a twin nearby isn't distinct, and nor is a dash" {
   expect distinct_words("Day by day — we had had our day") == ["by", "we", "our", "day"]
 }

@@ -29,6 +29,18 @@ test "a doubled Turkish word has a twin, though it starts with a capital" {
   expect ids("Işıl ışıl İyi iyi") == [0, 0, 1, 1]
 }
 
+test "every letter reads the same as its capital and its small form" {
+  var differing = List<Char>()
+  for code in 0..0x20000 {
+    c = Char.of(u32(code)) else continue
+    if not (unicode.is_upper(c) or unicode.is_lower(c)) { continue }
+    forms = "{c} {unicode.upper_char(c)} {unicode.lower_char(c)} {unicode.title_char(c)}"
+    if ids(forms) != [0, 0, 0, 0] { differing.push(c) }
+  }
+
+  expect differing == []
+}
+
 test "a word with a twin nearby isn't distinct, and nor is a dash" {
   expect distinct_words("Day by day — we had had our day") == ["by", "we", "our", "day"]
 }

@@ -44,7 +44,8 @@ fn spelling(word: Str) -> Text {
     if is_spelled(c) { letters.push_char(c) }
   }
 
-  unicode.name_key(letters)
+  // Turkish pairs I with ı and İ with i, and we don't know the language, so all four are the same.
+  unicode.name_key(letters.replace("İ", "i").replace("ı", "i"))
 }
 
 fn is_spelled(c: Char) -> Bool {

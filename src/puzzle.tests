@@ -131,9 +131,27 @@ test "sheets for different trees differ only in their texts" {
   expect shapes.size >= 10 and by_height.size <= 2
 }
 
+// A mistake in a word that appears just once can't be explained in any other way.
+fn repeats_a_word_that_could_go_wrong(words: [Word]) -> Bool {
+  for at, word in words {
+    if passage.is_distinct(words, at) and words.count(other => other.id == word.id) > 1 {
+      return true
+    }
+  }
+
+  false
+}
+
+expect make("c a a c a a c a a c a a c a a c a", :medium, 0) fails :too_repetitive
+
 test "any text makes a puzzle or is refused" (parts: List<Text>, level: Level, seed: Int) {
-  puzzle = make(parts.join(" "), level, seed) catch refusal {
-    expect refusal is :too_short(room) and room < level.copies
+  text = parts.join(" ")
+  puzzle = make(text, level, seed) catch refusal {
+    match refusal {
+      :too_short(room) => expect room < level.copies
+      :too_repetitive => expect repeats_a_word_that_could_go_wrong(passage.split(text))
+    }
+
     return
   }
 

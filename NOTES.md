@@ -5,6 +5,8 @@
 - **Is a "scrap" a whole copy?** It is here. Only the margins are torn, because a missing piece of text could hide a mistake.
 - **May the sheet show its seed?** It does, so that a key can be matched to it. Anyone who has the program could make the key again from that, so rule 7 is about what a reader can see.
 - **How short is a "short passage"?** No length is refused for being too long. Pages are A4, and one grows taller only when a single scrap wouldn't fit on it.
+- **Should lookalike words count as twins?** They don't. If Cyrillic "сор" stands beside Latin "cop", the two can be swapped, and a scrap can then look just like its parent. The alternative is to keep a table of lookalike letters, or to refuse a passage that mixes those scripts.
+- **Is A4 the only paper?** It is here. On US Letter, Chromium prints each page on two sheets, with the footer on the second. The alternative is an option for the paper.
 
 ## Rules that must always hold
 1. Every copy has all the mistakes of every copy that it descends from, and at least one of its own.
@@ -19,12 +21,13 @@
 - The sheet says how many different mistakes there are, and whether a copy is lost. The original is O, and a lost copy is X.
 - Words are split at whitespace, so a language that's written without spaces needs them put in.
 - The passage's own line breaks aren't kept. Every copy breaks its lines where the original on the sheet does, which is where some copy, even the lost one, has no room for more.
+- The dotted and the dotless i count as one letter.
 - Capitals and punctuation travel with their word. Scribes keep off punctuated words where they can.
 - No mistake falls on a lone dash or symbol, or on a word that appears again within two words, whatever its capitals and punctuation. A passage that has those needs more than the fewest words.
 - A swap is of two neighboring words. A scribe makes one or two mistakes, and a short passage gets fewer, down to one each.
 - A tree has two to four generations of copies, and two to four copies that nobody copied.
 - A passage is refused as too repetitive after 200 tries that each break rule 3.
-- A passage that's mostly in a right-to-left script is set from right to left.
+- A passage is set from right to left if more of its words run that way than the other. The title is always set from left to right.
 - No mistake falls on a word that runs the other way from its passage, on the numbers that follow it or on the next word, since it could reorder the printed line. In such a passage none falls on a word with a bracket either, so it needs more than the fewest words.
 - Invisible marks that force the direction of a stretch of text (U+202A to U+202E, and U+2066 to U+2069) are left out. One that stands for a single letter (U+200E or U+200F) stays on its word, and counts as such a letter.
 - A line in a script that Times lacks, such as Armenian or Tamil, is stretched or squeezed to the width that was allowed for it.

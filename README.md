@@ -20,7 +20,7 @@ Makes a printable puzzle from a short passage. The passage goes down a family tr
 | hard | 6 | 1 | 10 | 13 |
 | expert | 8 | 1 | 14 | 17 |
 
-The passage is UTF-8 text, and 40 to 70 words work best. Each run makes a new puzzle. To make one again, give the same passage with the level and seed that are at the foot of its pages.
+The passage is UTF-8 text, and 40 to 70 words work best. One that repeats its words close together, or mixes left-to-right and right-to-left scripts, needs more than the fewest. Each run makes a new puzzle. To make one again, give the same passage with the level and seed that are at the foot of its pages.
 
 The exit code is 1 if the passage is too short or too repetitive, 2 for a wrong option or unreadable input, and 3 if the pages couldn't be saved.
 
@@ -38,12 +38,13 @@ The exit code is 1 if the passage is too short or too repetitive, 2 for a wrong 
 3. A lost copy was copied at least twice.
 4. Every way to explain a scrap's text by drops, repeats and swaps includes all its real mistakes.
 
-**Where the proofs stop.** They're about the order of a copy's words, and not about the SVG that shows it. Words that are typed the same are proved to count as the same, but that "The" and "the," do too is only tested. The proofs would all hold if every passage were refused.
+**Where the proofs stop.** They're about the order of a copy's words, and not about the SVG that shows it. Splitting the passage into those words is only tested. Words that are typed the same are proved to count as the same, but that "The" and "the," do too is only tested. The proofs would all hold if every passage were refused.
 
 **Only tested:**
 - The pages. test/solve.py reads the SVG files of 240 puzzles, solves each sheet by trying every tree, and expects just one answer. It compares that with each scrap's lines, the sheet's counts and blank table, the key's tree, cards and table, and "How we know that X existed".
+- How a browser draws the scraps. test/browser.py has Chromium draw over 400 sheets, in many scripts, in mixed directions and with invisible direction marks. Each line has to stay on its scrap, and show just its own mistakes. The test is skipped if Chromium isn't installed.
 - That nothing on a sheet but the texts shows who copied whom. Sheets for different trees, with as many lines, are the same once their texts are taken out. The line breaks follow from the texts, and the letters are shuffled.
 - That a long enough passage gets a puzzle with the right number of mistakes, and that one that's too short or too repetitive is refused.
 - That saving doesn't overwrite or mix pages, and leaves all of them or none after a kill, a power cut or a failing disk.
 
-No test looks at how a browser draws the pages. A passage that has invisible marks to force its direction may be drawn in another order than the one that's proved.
+No test looks at how the key is drawn, or at other browsers and fonts. Letters of different scripts count as different even if they look the same, so a swap of Cyrillic "сор" and Latin "cop" wouldn't show.

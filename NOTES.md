@@ -1,10 +1,6 @@
 # Notes
 
 ## Open questions
-- **Does the visitor see the original?** The spec doesn't say. The sheet shows it, because without it nobody could tell which of two word orders is the mistake, and several trees would fit.
-- **Is a "scrap" a whole copy?** It is here. Only the margins are torn, because a missing piece of text could hide a mistake.
-- **May the sheet show its seed?** It does, so that a key can be matched to it. Anyone who has the program could make the key again from that, so rule 7 is about what a reader can see.
-- **How short is a "short passage"?** No length is refused for being too long. Pages are A4, and one grows taller only when a single scrap wouldn't fit on it.
 - **Should lookalike words count as twins?** They don't. If Cyrillic "сор" stands beside Latin "cop", the two can be swapped, and a scrap can then look just like its parent. The alternative is to keep a table of lookalike letters, or to refuse a passage that mixes those scripts.
 - **Is A4 the only paper?** It is here. On US Letter, Chromium prints each page on two sheets, with the footer on the second. The alternative is an option for the paper.
 
@@ -18,6 +14,10 @@
 7. Nothing on the sheet but the texts shows who copied whom.
 
 ## Other rules
+- The sheet shows the original. Without it nobody could tell which of two word orders is the mistake, and several trees would fit.
+- A scrap is a whole copy. Only its margins are torn, because a missing piece of text could hide a mistake.
+- The sheet shows its seed, so that a key can be matched to it. Anyone who has the program could make the key again from that, so rule 7 is about what a reader can see.
+- No passage is refused for being too long.
 - The sheet says how many different mistakes there are, and whether a copy is lost. The original is O, and a lost copy is X.
 - Words are split at whitespace, so a language that's written without spaces needs them put in.
 - The passage's own line breaks aren't kept. Every copy breaks its lines where the original on the sheet does, which is where some copy, even the lost one, has no room for more.

@@ -31,6 +31,34 @@ test "a seed that the program chose makes its puzzle again" with scenarios {
   })
 }
 
+const fox = "the quick brown fox jumps over a lazy dog and then runs home\n"
+const easy_one = "--out out --level easy --seed 1"
+const three_pages = "Saved sheet-1.svg, sheet-2.svg, key-1.svg in out (easy · seed 1)\n"
+
+test "pages are A4, unless US Letter is asked for" with scenarios {
+  (option, size) = each(
+    ("", `width="210mm" height="297mm"`),
+    (" --paper a4", `width="210mm" height="297mm"`),
+    (" --paper letter", `width="215.9mm" height="279.4mm"`),
+  )
+
+  with_tool(() => {
+    expect run_command(easy_one + option, input: fox) == CommandResult { stdout: three_pages }
+    for name in ["sheet-1", "sheet-2", "key-1"] {
+      expect read_file("out/{name}.svg") is some(page) and page.contains(size)
+    }
+  })
+}
+
+test "any other paper is refused, and nothing is saved" with scenarios {
+  with_tool(() => {
+    ran = run_command("{easy_one} --paper legal", input: fox)
+    expect ran.exit_code == 2 and ran.stdout == ""
+    expect ran.stderr.contains("a4") and ran.stderr.contains("letter")
+    expect read_file("out/sheet-1.svg") is none
+  })
+}
+
 test "input that can't make a puzzle is refused, and nothing is saved" with scenarios {
   with_tool(() => {
     expect run_command("-o a", input: "Call me Ishmael.") == CommandResult {

@@ -4,17 +4,14 @@
 The proofs and solve.py take a line's words in the order that they're typed. A browser reorders a
 line that runs both ways, and gives it the width of whichever font has its letters.
 """
-import glob
 import html
 import json
-import os
 import random
 import re
-import shutil
-import subprocess
 import sys
 import unicodedata
 
+from harness import chromium, make_pages, skip_without_chromium
 from solve import LEVELS, readings
 
 SCRAP_WIDTH = 364
@@ -98,22 +95,14 @@ def marked_passage(rng):
 
 
 def make_sheet(passage, level, seed):
-    command = [os.environ["PROGRAM"], "--out", "out", "--level", level, "--seed", str(seed)]
-    subprocess.run(command, input=passage.encode(), stdout=subprocess.DEVNULL, check=True)
-    pages = [open(name, encoding="utf-8").read() for name in sorted(glob.glob("out/sheet-*"))]
-    shutil.rmtree("out")
-    return f"<section>{''.join(pages)}</section>"
+    sheet, _ = make_pages(passage, level, seed)
+    return f"<section>{''.join(sheet)}</section>"
 
 
 def draw(sheets):
-    with open("sheets.html", "w", encoding="utf-8") as page:
-        page.write(f"<meta charset=utf-8><body>{''.join(sheets)}<script>{MEASURE}</script>")
-
-    # Chromium's sandbox doesn't start for root, and it's given only our own pages.
-    flags = ["--headless", "--no-sandbox", "--user-data-dir=profile", "--dump-dom"]
-    ran = subprocess.run(["chromium", *flags, "sheets.html"], capture_output=True, timeout=240)
-    assert ran.returncode == 0, ran.stderr
-    return json.loads(html.unescape(re.search("<body>(.*)</body>", ran.stdout.decode())[1]))
+    page = f"<meta charset=utf-8><body>{''.join(sheets)}<script>{MEASURE}</script>"
+    drawn = chromium("sheets.html", page, "--dump-dom")
+    return json.loads(html.unescape(re.search("<body>(.*)</body>", drawn)[1]))
 
 
 def mistakes(original, scrap):
@@ -143,11 +132,7 @@ def problems(manuscripts):
 
 
 def main():
-    if not shutil.which("chromium"):
-        with open(os.environ["SKIP_FILE"], "w") as reason:
-            reason.write("Chromium isn't installed")
-        return
-
+    skip_without_chromium()
     passages = [mixed_passage(random.Random(seed)) for seed in range(120)]
     passages += [marked_passage(random.Random(seed)) for seed in range(80)]
     for alphabet in all_alphabets():

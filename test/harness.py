@@ -1,0 +1,38 @@
+"""Runs the built program and Chromium for the scripts in this folder."""
+import os
+import pathlib
+import shutil
+import subprocess
+import sys
+
+PAPERS = {"a4": (210, 297), "letter": (8.5 * 25.4, 11 * 25.4)}  # In millimeters.
+
+
+def make_pages(passage, level, seed, *options):
+    """Returns the SVG files of a puzzle's sheet, and those of its key, in the order of the pages."""
+    command = [os.environ["PROGRAM"], "--out", "out", "--level", level, "--seed", str(seed)]
+    subprocess.run([*command, *options], input=passage.encode(), stdout=subprocess.PIPE, check=True)
+    files = sorted(pathlib.Path("out").iterdir(), key=lambda file: (len(file.name), file.name))
+    sheet, key = (
+        [file.read_text(encoding="utf-8") for file in files if file.name.startswith(name)]
+        for name in ("sheet", "key")
+    )
+    shutil.rmtree("out")
+    return sheet, key
+
+
+def skip_without_chromium():
+    if not shutil.which("chromium"):
+        pathlib.Path(os.environ["SKIP_FILE"]).write_text("Chromium isn't installed")
+        sys.exit()
+
+
+def chromium(name, contents, action):
+    """Has Chromium open a file with this name and these contents, and returns what it prints."""
+    pathlib.Path(name).write_text(contents, encoding="utf-8")
+
+    # Chromium's sandbox doesn't start for root, and it's given only our own pages.
+    flags = ["--headless", "--no-sandbox", "--user-data-dir=profile", action]
+    ran = subprocess.run(["chromium", *flags, name], capture_output=True, timeout=240)
+    assert ran.returncode == 0, ran.stderr
+    return ran.stdout.decode()

@@ -2,7 +2,6 @@
 
 ## Open questions
 - **Should lookalike words count as twins?** They don't. If Cyrillic "сор" stands beside Latin "cop", the two can be swapped, and a scrap can then look just like its parent. The alternative is to keep a table of lookalike letters, or to refuse a passage that mixes those scripts.
-- **Is A4 the only paper?** It is here. On US Letter, Chromium prints each page on two sheets, with the footer on the second. The alternative is an option for the paper.
 
 ## Rules that must always hold
 1. Every copy has all the mistakes of every copy that it descends from, and at least one of its own.
@@ -12,12 +11,14 @@
 5. A copy is withheld only if at least two separate branches prove that it existed.
 6. The key is the answer to the sheet that it's saved with, and has each mistake on the branch where it was made.
 7. Nothing on the sheet but the texts shows who copied whom.
+8. The same passage, level and seed make the same puzzle on either paper, with the same line breaks.
 
 ## Other rules
 - The sheet shows the original. Without it nobody could tell which of two word orders is the mistake, and several trees would fit.
 - A scrap is a whole copy. Only its margins are torn, because a missing piece of text could hide a mistake.
 - The sheet shows its seed, so that a key can be matched to it. Anyone who has the program could make the key again from that, so rule 7 is about what a reader can see.
 - No passage is refused for being too long.
+- A page is taller than its paper only if it holds a single piece that wouldn't fit: a row of scraps, the tree, a table, or the sheet's heading with the original and the instructions.
 - The sheet says how many different mistakes there are, and whether a copy is lost. The original is O, and a lost copy is X.
 - Words are split at whitespace, so a language that's written without spaces needs them put in.
 - The passage's own line breaks aren't kept. Every copy breaks its lines where the original on the sheet does, which is where some copy, even the lost one, has no room for more.

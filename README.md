@@ -8,7 +8,7 @@ Makes a printable puzzle from a short passage. The passage goes down a family tr
     tmp/main passages/alice.txt --out tmp/alice --level easy
     tmp/main --out tmp/bacon --level hard --seed 7 --title "Francis Bacon, Of Studies" < passages/books.txt
 
-`--out` names a new or empty folder, which gets A4 pages in SVG. Open them in a browser to print them.
+`--out` names a new or empty folder, which gets pages in SVG. They're A4, or 8.5 by 11 inches with `--paper letter`, and the puzzle is the same on both. Open them in a browser to print them.
 
 - `sheet-1.svg` and on are for the visitor: the original, the scraps, a table to fill in and room to draw.
 - `key-1.svg` and on are for you: the tree with each mistake on its branch, the evidence for a lost copy, and the finished table.
@@ -43,6 +43,7 @@ The exit code is 1 if the passage is too short or too repetitive, 2 for a wrong 
 **Only tested:**
 - The pages. test/solve.py reads the SVG files of 240 puzzles, solves each sheet by trying every tree, and expects just one answer. It compares that with each scrap's lines, the sheet's counts and blank table, the key's tree, cards and table, and "How we know that X existed".
 - How a browser draws the scraps. test/browser.py has Chromium draw over 400 sheets, in many scripts, in mixed directions and with invisible direction marks. Each line has to stay on its scrap, and show just its own mistakes. The test is skipped if Chromium isn't installed.
+- That a page prints on one sheet. test/printer.py has Chromium print a puzzle of each level on each paper, and is skipped without it too.
 - That nothing on a sheet but the texts shows who copied whom. Sheets for different trees, with as many lines, are the same once their texts are taken out. The line breaks follow from the texts, and the letters are shuffled.
 - That a long enough passage gets a puzzle with the right number of mistakes, and that one that's too short or too repetitive is refused.
 - That saving doesn't overwrite or mix pages, and leaves all of them or none after a kill, a power cut or a failing disk.

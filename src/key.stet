@@ -4,14 +4,14 @@ import ./captions { Caption }
 import ./grid
 import ./puzzle { Puzzle, lost_letter }
 import ./stemma { original }
-import ./svg { Block, Style, content_width, roundel_radius }
+import ./svg { Block, Paper, Style, content_width, roundel_radius }
 
 const card_width = 176
 const card_height = 42
 const card_gap = 4
 const stem = 14  // The length of bare line beside a roundel, a fork or a card.
 
-pub fn pages(puzzle: Puzzle, title: Str) -> List<Text> {
+pub fn pages(puzzle: Puzzle, title: Str, paper: Paper) -> List<Text> {
   mistakes = captions.of(puzzle)
   introduction = "Each mistake is on the branch where it was made, and is handed down from there."
   var blocks: List<Block> = [
@@ -28,7 +28,7 @@ pub fn pages(puzzle: Puzzle, title: Str) -> List<Text> {
   legend =
     "A red dot marks the copy in which a mistake was made, and a ring each one that inherited it."
   blocks.push(svg.section("Who has which mistake", legend, fill_grid(puzzle, mistakes)))
-  svg.pages(blocks, "Key · {puzzle.label()}")
+  svg.pages(blocks, "Key · {puzzle.label()}", paper)
 }
 
 fn made_in(puzzle: Puzzle, at: Size, mistakes: [Caption]) -> List<Caption> {

@@ -3,8 +3,9 @@ import ./puzzle as puzzles { Level }
 const alice: Str = embed "../passages/alice.txt"
 
 test "the whole tree is on the first page, with each mistake once" (level: Level, seed: u32) {
-  first = pages(puzzles.make(alice, level, seed), "")[0]
-  expect first.contains("height=\"297mm\"")
+  (paper, height) = each((Paper.a4, "297mm"), (Paper.letter, "279.4mm"))
+  first = pages(puzzles.make(alice, level, seed), "", paper)[0]
+  expect first.contains("height=\"{height}\"")
   expect first.count("class='node'") == level.copies + 1
   expect first.count("class=\"mistake\"") == level.mistakes
 }

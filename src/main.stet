@@ -6,18 +6,20 @@ import system
 import ./key
 import ./puzzle { Level, Refusal }
 import ./sheet
+import ./svg { Paper }
 
 // Makes a puzzle from the passage in FILE or on standard input, and saves it as SVG pages.
 data Options {
   file: cli.FileOrDash?,
   out: cli.File,  // a new or empty folder for the pages
   level: Level = :medium,  // one copy is lost on hard and expert sheets
+  paper: Paper = :a4,  // the size of the pages
   seed: Int?,  // make the same puzzle again (a seed is printed on each page)
   title: Text = "A puzzle for manuscript detectives",  // a line to go under the heading
 }
 
 Options is cli.Cli {
-  file as "FILE", out as "-o --out FOLDER", level as "-l --level"
+  file as "FILE", out as "-o --out FOLDER", level as "-l --level", paper as "--paper"
 }
 
 data Page { name: Text, svg: Text }
@@ -69,8 +71,8 @@ fn run(options: Options) {
     fail Failure { exit_code: unsuitable_passage, message: explain(refusal, options.level) }
   }
 
-  pages = numbered("sheet", sheet.pages(made, options.title))
-    + numbered("key", key.pages(made, options.title))
+  pages = numbered("sheet", sheet.pages(made, options.title, options.paper))
+    + numbered("key", key.pages(made, options.title, options.paper))
   save(options.out.path(), pages) catch e {
     advice = match e.code {
       "exists" => ". Give --out a new or empty folder"

@@ -1,5 +1,6 @@
 import ./scraps
 import ./sheet
+import ./svg { Paper }
 
 const alice: Str = embed "../passages/alice.txt"
 
@@ -114,7 +115,7 @@ fn without_texts(pages: [Text]) -> Text {
 }
 
 test "sheets for different trees differ only in their texts" {
-  level = each(Level.all)
+  (level, paper) = (each(Level.all), each(Paper.all))
   letters = "αβγδεζηθ".char_list()
   greek = List.filled_by(40, at => "{letters[at / 8]}{letters[at % 8]}").join(" ")
 
@@ -123,7 +124,7 @@ test "sheets for different trees differ only in their texts" {
   for seed in 0..20 {
     puzzle = Puzzle { ..make(greek, level, seed), seed: 0 }
     shapes.add(puzzle.tree.manuscripts.map(manuscript => manuscript.parent))
-    rest = without_texts(sheet.pages(puzzle, ""))
+    rest = without_texts(sheet.pages(puzzle, "", paper))
     expect by_height.get_or_insert(scraps.break_lines(puzzle).size, rest) == rest
   }
 

@@ -10,7 +10,7 @@ test "a sheet shows the original and the survivors, and says if a copy is lost" 
     (Level.expert, 9, true),
   )
 
-  drawn = pages(puzzles.make(alice, level, each(0..3)), "Alice & co").join("")
+  drawn = pages(puzzles.make(alice, level, each(0..3)), "Alice & co", each(Paper.all)).join("")
   expect drawn.count("class='manuscript'") == shown
   expect not drawn.contains(">X<")
   expect drawn.contains("X, is lost") == is_one_lost

@@ -3,12 +3,16 @@ import markup
 import unicode
 import unicode/wrapping
 
-const page_width = 840
-const page_height = 1188
+// US Letter is 8.5 by 11 inches.
+pub table Paper | width: F64 | height: F64 {
+  a4            | 840.0      | 1188.0
+  letter        | 863.6      | 1117.6
+}
+
 const margin = 48
 const footer_height = 16
 const block_gap = 16
-pub const content_width = page_width - 2 * margin
+pub const content_width = 744  // It's the same on any paper, so that lines break alike.
 
 pub const ink = "#33261a"
 pub const faded_ink = "#7d6b52"
@@ -132,13 +136,12 @@ pub fn roundel(x: Int, y: Int, letter: Char, is_dashed: Bool = false) -> Html {
     """
 }
 
-// Fills A4 pages with the blocks, and returns each page's SVG file. A block that's too tall for a
-// page gets a taller page to itself.
-pub fn pages(blocks: [Block], footer: Str) -> List<Text> {
-  room = page_height - 2 * margin - footer_height
+// Fills pages with the blocks, and returns each page's SVG file. A block that's too tall for the
+// paper gets a taller page to itself.
+pub fn pages(blocks: [Block], footer: Str, paper: Paper) -> List<Text> {
   var groups = List<List<Block>>(), used = 0
   for block in blocks {
-    if groups.is_empty() or used + block.height > room {
+    if groups.is_empty() or not paper.holds(used + block.height) {
       groups.push([])
       used = 0
     }
@@ -149,20 +152,31 @@ pub fn pages(blocks: [Block], footer: Str) -> List<Text> {
 
   List.filled_by(
     groups.size,
-    at => page(stack(groups[at]), "{footer} · page {at + 1} of {groups.size}"),
+    at => page(stack(groups[at]), "{footer} · page {at + 1} of {groups.size}", paper),
   )
 }
 
-fn page(content: Block, footer: Str) -> Text {
-  height = max(page_height, content.height + 2 * margin + footer_height).round_up(4)
+fn Paper.holds(self, content_height: Int) -> Bool { F64(with_margins(content_height)) <= @height }
+fn with_margins(content_height: Int) -> Int { content_height + 2 * margin + footer_height }
+fn whole_units(length: F64) -> Int { length.round().to_int() else panic("a page is finite") }
+
+fn page(content: Block, footer: Str, paper: Paper) -> Text {
+  width = paper.width
+  height = if paper.holds(content.height) {
+    paper.height
+  } else {
+    F64(with_margins(content.height).round_up(4))
+  }
+
+  middle = whole_units(width / 2.0)
   footer_style = Style { size: 12, color: faded_ink, anchor: :middle }
   document: Html = """
-    <svg xmlns="http://www.w3.org/2000/svg" width="{page_width / 4}mm" height="{height / 4}mm"
-      viewBox="0 0 {page_width} {height}"
+    <svg xmlns="http://www.w3.org/2000/svg" width="{width / 4.0}mm" height="{height / 4.0}mm"
+      viewBox="0 0 {width} {height}"
       font-family="'Times New Roman', 'Liberation Serif', Times, serif">
-    <rect width="{page_width}" height="{height}" fill="white"/>
-    {moved(margin, margin, content.shapes)}
-    {text(page_width / 2, height - margin + 4, footer, footer_style)}
+    <rect width="{width}" height="{height}" fill="white"/>
+    {moved(middle - content_width / 2, margin, content.shapes)}
+    {text(middle, whole_units(height) - margin + 4, footer, footer_style)}
     </svg>
 
     """

@@ -21,13 +21,20 @@ expect text_width("ЖШЩЮ", 100) >= 394  // That's its width in Times.
 expect paragraph("moon moon moon", Style { size: 15, max_width: 80 }).height == 2 * 20
 
 test "a block that doesn't fit starts a new page" {
-  expect pages([blank(530), blank(530)], "Sheet").size == 1
-  two = pages([blank(530), blank(531)], "Sheet")
+  expect pages([blank(530), blank(530)], "Sheet", :a4).size == 1
+  two = pages([blank(530), blank(531)], "Sheet", :a4)
   expect two.size == 2 and two[1].contains(">Sheet · page 2 of 2<")
   expect two.all(page => page.contains("width=\"210mm\" height=\"297mm\""))
 }
 
+test "US Letter has less room, and grows only for a block that it can't hold" {
+  expect pages([blank(495), blank(494)], "", :letter).size == 1
+  expect pages([blank(495), blank(495)], "", :letter).size == 2
+  expect pages([blank(1005)], "", :letter)[0].contains("width=\"215.9mm\" height=\"279.4mm\"")
+  expect pages([blank(1006)], "", :letter)[0].contains("width=\"215.9mm\" height=\"280mm\"")
+}
+
 test "a page grows to hold a very tall block" {
-  tall = pages([blank(10), blank(1888), blank(10)], "")
+  tall = pages([blank(10), blank(1888), blank(10)], "", each(Paper.all))
   expect tall.map(page => page.contains("height=\"500mm\"")) == [false, true, false]
 }

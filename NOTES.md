@@ -12,6 +12,7 @@
 6. The key is the answer to the sheet that it's saved with, and has each mistake on the branch where it was made.
 7. Nothing on the sheet but the texts shows who copied whom.
 8. The same passage, level and seed make the same puzzle on either paper, with the same line breaks.
+9. Nothing on a page hides any of its text, and each mistake is drawn on its own branch and no other.
 
 ## Other rules
 - The sheet shows the original. Without it nobody could tell which of two word orders is the mistake, and several trees would fit.

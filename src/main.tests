@@ -59,6 +59,24 @@ test "any other paper is refused, and nothing is saved" with scenarios {
   })
 }
 
+test "a word beside its lookalike in another script leaves no room for a mistake" with scenarios {
+  // The third word is Cyrillic in the first passage, and Greek in the last.
+  passage = "one two {each("сор cop", "cop cop", "ΤΟ TO")} three four five\n"
+  with_tool(() => {
+    ran = run_command(easy_one, input: passage)
+    expect ran.exit_code == 1 and ran.stdout == "" and ran.stderr.contains("room for 3 mistakes")
+  })
+}
+
+test "lookalikes are printed as typed, and aren't swapped" with scenarios {
+  passage = "The Russian word сор cop in English looks just the same on paper\n"
+  with_tool(() => {
+    expect run_command(easy_one, input: passage) == CommandResult { stdout: three_pages }
+    sheet = read_file("out/sheet-1.svg") else panic("it was saved")
+    expect sheet.count("сор") == 5 and not sheet.contains("cop сор")
+  })
+}
+
 test "input that can't make a puzzle is refused, and nothing is saved" with scenarios {
   with_tool(() => {
     expect run_command("-o a", input: "Call me Ishmael.") == CommandResult {

@@ -41,6 +41,17 @@ test "every letter reads the same as its capital and its small form" {
   expect differing == []
 }
 
+test "beside other scripts, no two letters of one script become the same" {
+  script = each(unicode.Script.latin, unicode.Script.greek, unicode.Script.cyrillic)
+  var letters = ""
+  for code in 0..0x20000 {
+    if Char.of(u32(code)) is some(c) and unicode.script(c) == script { letters.add("{c} ") }
+  }
+
+  alone = ids(letters)
+  expect ids("{letters} z ж λ")[..alone.size] == alone
+}
+
 test "a word with a twin nearby isn't distinct, and nor is a dash" {
   expect distinct_words("Day by day — we had had our day") == ["by", "we", "our", "day"]
 }

@@ -1,7 +1,7 @@
 # Notes
 
 ## Open questions
-- **Should lookalike words count as twins?** They don't. If Cyrillic "сор" stands beside Latin "cop", the two can be swapped, and a scrap can then look just like its parent. The alternative is to keep a table of lookalike letters, or to refuse a passage that mixes those scripts.
+None.
 
 ## Rules that must always hold
 1. Every copy has all the mistakes of every copy that it descends from, and at least one of its own.
@@ -11,8 +11,9 @@
 5. A copy is withheld only if at least two separate branches prove that it existed.
 6. The key is the answer to the sheet that it's saved with, and has each mistake on the branch where it was made.
 7. Nothing on the sheet but the texts shows who copied whom.
-8. The same passage, level and seed make the same puzzle on either paper, with the same line breaks.
+8. The same passage, level and seed make the same puzzle on either paper, with the same line breaks. The table of lookalikes never changes the puzzle for a passage in one script.
 9. Nothing on a page hides any of its text, and each mistake is drawn on its own branch and no other.
+10. No mistake falls on a word whose lookalike, by the table in README.md, is within two words of it.
 
 ## Other rules
 - The sheet shows the original. Without it nobody could tell which of two word orders is the mistake, and several trees would fit.

@@ -24,6 +24,17 @@ The passage is UTF-8 text, and 40 to 70 words work best. One that repeats its wo
 
 The exit code is 1 if the passage is too short or too repetitive, 2 for a wrong option or unreadable input, and 3 if the pages couldn't be saved.
 
+## Lookalike letters
+
+A swap of Cyrillic "сор" and Latin "cop" wouldn't show, so they count as the same word, and no mistake falls on either if they're within two words. Words still print as typed. In a passage that mixes these scripts, the letters in each column count as one, and so do their forms with the same accent:
+
+| Latin | Aa | Bb | Cc | Dd | Ee | Ff | Hh | Ii | Jj | Kk | Mm | Nn | Oo | Pp | Qq | Ss | Tt | Vv | Ww | Xx | Yy | Zz |
+|-|-|-|-|-|-|-|-|-|-|-|-|-|-|-|-|-|-|-|-|-|-|-|
+| Cyrillic | Аа | Вв | Сс | Ԁԁ | Ее | | Нн | Іі | Јј | Кк | Мм | | Оо | Рр | Ԛԛ | Ѕѕ | Тт | Ѵѵ | Ԝԝ | Хх | Уу | |
+| Greek | Αα | Ββ | | | Εε | Ϝϝ | Ηη | Ιι | Ϳϳ | Κκ | Μμ | Νν | Οο | Ρρ | | | Ττ | | | Χχ | Υυ | Ζζ |
+
+Other lookalikes aren't known. No two letters of one script count as the same, so Greek ν, whose capital is an N, isn't also v, and Cyrillic һ isn't h.
+
 ## How sure the puzzles are
 
 **Proved** of every puzzle that the program makes:
@@ -38,7 +49,7 @@ The exit code is 1 if the passage is too short or too repetitive, 2 for a wrong 
 3. A lost copy was copied at least twice.
 4. Every way to explain a scrap's text by drops, repeats and swaps includes all its real mistakes.
 
-**Where the proofs stop.** They're about the order of a copy's words, and not about the SVG that shows it. Splitting the passage into those words is only tested. Words that are typed the same are proved to count as the same, but that "The" and "the," do too is only tested. The proofs would all hold if every passage were refused.
+**Where the proofs stop.** They're about the order of a copy's words, and not about the SVG that shows it. Splitting the passage into those words is only tested. Words that are typed the same are proved to count as the same, but that "The" and "the," do too, and that lookalikes do, is only tested. The proofs would all hold if every passage were refused.
 
 **Only tested:**
 - The pages. test/solve.py reads the SVG files of 240 puzzles, solves each sheet by trying every tree, and expects just one answer. It compares that with each scrap's lines, the sheet's counts and blank table, the key's tree, cards and table, and "How we know that X existed".
@@ -49,4 +60,4 @@ The exit code is 1 if the passage is too short or too repetitive, 2 for a wrong 
 - That a long enough passage gets a puzzle with the right number of mistakes, and that one that's too short or too repetitive is refused.
 - That saving doesn't overwrite or mix pages, and leaves all of them or none after a kill, a power cut or a failing disk.
 
-No test looks at other browsers and fonts. Letters of different scripts count as different even if they look the same, so a swap of Cyrillic "сор" and Latin "cop" wouldn't show.
+No test looks at other browsers and fonts.

@@ -14,13 +14,14 @@ pub fn split(text: Str) -> List<Word> {
   }
 
   plain = without_direction_spans(text.trim_prefix("\u{feff}"))
+  is_mixed = mixes_alphabets(plain)
   var ids = Map<Text, Int>(), words = List<Word>()
   for word in unicode.words(plain) {
-    invariant every earlier in words { ids.get(spelling(earlier.text)) == earlier.id }
+    invariant every earlier in words { ids.get(spelling(earlier.text, is_mixed)) == earlier.id }
 
     if word.char_list().all(c => unicode.is_default_ignorable(c)) { continue }
     next_id = ids.size
-    words.push(Word { text: word, id: ids.get_or_insert(spelling(word), next_id) })
+    words.push(Word { text: word, id: ids.get_or_insert(spelling(word, is_mixed), next_id) })
   }
 
   words
@@ -37,15 +38,56 @@ fn without_direction_spans(text: Str) -> Text {
   kept
 }
 
-// Returns the word without its capitals, its punctuation or anything invisible.
-fn spelling(word: Str) -> Text {
+// Only such a passage can have lookalikes. In English, "µg" and "mg" are plainly different words.
+fn mixes_alphabets(text: Str) -> Bool {
+  scripts = Set.of(text.char_list().map(unicode.script))
+  scripts.count(script => script is :latin | :greek | :cyrillic) > 1
+}
+
+// Returns the word without its capitals, its punctuation or anything invisible. In a passage that
+// mixes alphabets, it's spelled with Latin letters wherever those look the same.
+fn spelling(word: Str, is_mixed: Bool) -> Text {
   var letters = ""
   for c in unicode.nfkc(word).chars {
     if is_spelled(c) { letters.push_char(c) }
   }
 
   // Turkish pairs I with ı and İ with i, and we don't know the language, so all four are the same.
-  unicode.name_key(letters.replace("İ", "i").replace("ı", "i"))
+  key = unicode.name_key(letters.replace("İ", "i").replace("ı", "i"))
+  if not is_mixed { return key }
+
+  // Accents are parted from their letters, so that Cyrillic "ё" is Latin "ë".
+  var latinized = ""
+  for c in unicode.nfd(key).chars { latinized.push_char(latin_lookalike(c) else c) }
+  latinized
+}
+
+// Each Cyrillic or Greek letter here looks like the Latin one, as a capital or as a small letter.
+// A row has at most one from each script, so that no two letters of a script become the same.
+table latin_lookalike(small_letter: Char) -> Char? {
+  'а' or 'α' => 'a'
+  'в' or 'β' => 'b'
+  'с'        => 'c'
+  'ԁ'        => 'd'
+  'е' or 'ε' => 'e'
+  'ϝ'        => 'f'
+  'н' or 'η' => 'h'
+  'і' or 'ι' => 'i'
+  'ј' or 'ϳ' => 'j'
+  'к' or 'κ' => 'k'
+  'м' or 'μ' => 'm'
+  'ν'        => 'n'
+  'о' or 'ο' => 'o'
+  'р' or 'ρ' => 'p'
+  'ԛ'        => 'q'
+  'ѕ'        => 's'
+  'т' or 'τ' => 't'
+  'ѵ'        => 'v'
+  'ԝ'        => 'w'
+  'х' or 'χ' => 'x'
+  'у' or 'υ' => 'y'
+  'ζ'        => 'z'
+  else       => none
 }
 
 fn is_spelled(c: Char) -> Bool {

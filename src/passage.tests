@@ -41,6 +41,11 @@ test "every letter reads the same as its capital and its small form" {
   expect differing == []
 }
 
+test "lookalikes share an id, but only in a passage that mixes their scripts" {
+  expect ids("cop сор, Сор ΤΟ to ТО") == [0, 0, 0, 1, 1, 1]
+  expect ids("mg \u{b5}g") == [0, 1]
+}
+
 test "beside other scripts, no two letters of one script become the same" {
   script = each(unicode.Script.latin, unicode.Script.greek, unicode.Script.cyrillic)
   var letters = ""

@@ -77,6 +77,20 @@ test "lookalikes are printed as typed, and aren't swapped" with scenarios {
   })
 }
 
+test "a Hebrew title is centered and runs from right to left, on the sheet and the key"
+    with scenarios {
+  passage = "בראשית ברא אלהים את השמים ואת הארץ והארץ היתה תהו ובהו\n"
+  with_tool(() => {
+    expect run_command("{easy_one} --title 'מי העתיק ממי?'", input: passage)
+      == CommandResult { stdout: three_pages }
+    for name in ["sheet-1", "key-1"] {
+      page = read_file("out/{name}.svg") else panic("it was saved")
+      tag = page.cut_text(">מי העתיק ממי?<").0.cut_last('<').1 else panic("it has a tag")
+      expect tag.contains(`direction="rtl"`) and tag.contains(`text-anchor="middle"`)
+    }
+  })
+}
+
 test "input that can't make a puzzle is refused, and nothing is saved" with scenarios {
   with_tool(() => {
     expect run_command("-o a", input: "Call me Ishmael.") == CommandResult {

@@ -4,14 +4,12 @@
 The proofs and solve.py take a line's words in the order that they're typed. A browser reorders a
 line that runs both ways, and gives it the width of whichever font has its letters.
 """
-import html
-import json
 import random
 import re
 import sys
 import unicodedata
 
-from harness import chromium, make_pages, skip_without_chromium
+from harness import make_pages, measure, skip_without_chromium
 from solve import LEVELS, readings
 
 SCRAP_WIDTH = 364
@@ -99,12 +97,6 @@ def make_sheet(passage, level, seed):
     return f"<section>{''.join(sheet)}</section>"
 
 
-def draw(sheets):
-    page = f"<meta charset=utf-8><body>{''.join(sheets)}<script>{MEASURE}</script>"
-    drawn = chromium("sheets.html", page, "--dump-dom")
-    return json.loads(html.unescape(re.search("<body>(.*)</body>", drawn)[1]))
-
-
 def mistakes(original, scrap):
     """Returns each way to read the scrap, as the words that went wrong and how they did."""
     return [
@@ -113,10 +105,14 @@ def mistakes(original, scrap):
     ]
 
 
+def direction_of(words):
+    kinds = [unicodedata.bidirectional(word[0]) for word in words]
+    return "rtl" if kinds.count("R") + kinds.count("AL") > kinds.count("L") else "ltr"
+
+
 def problems(manuscripts):
     original, *scraps = manuscripts
-    kinds = [unicodedata.bidirectional(word[0]) for line in original for word in line["typed"]]
-    direction = "rtl" if kinds.count("R") + kinds.count("AL") > kinds.count("L") else "ltr"
+    direction = direction_of(word for line in original for word in line["typed"])
     if any(line["direction"] != direction for line in original):
         yield f"it should be set {direction}"
 
@@ -141,7 +137,7 @@ def main():
             passages += [two_script_passage(LATIN, alphabet), two_script_passage(alphabet, LATIN)]
 
     cases = [(passage, LEVELS[seed % 4], seed) for seed, passage in enumerate(passages)]
-    drawn = draw([make_sheet(*case) for case in cases])
+    drawn = measure([make_sheet(*case) for case in cases], MEASURE)
     failures = [
         f"--level {level} --seed {seed}: {passage}\n{problem}"
         for (passage, level, seed), manuscripts in zip(cases, drawn, strict=True)
@@ -151,4 +147,5 @@ def main():
         sys.exit(f"{failures[0]}\n{len(failures)} of {len(cases)} sheets are drawn wrong")
 
 
-main()
+if __name__ == "__main__":
+    main()

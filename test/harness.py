@@ -1,6 +1,9 @@
 """Runs the built program and Chromium for the scripts in this folder."""
+import html
+import json
 import os
 import pathlib
+import re
 import shutil
 import subprocess
 import sys
@@ -36,3 +39,10 @@ def chromium(name, contents, action):
     ran = subprocess.run(["chromium", *flags, name], capture_output=True, timeout=240)
     assert ran.returncode == 0, ran.stderr
     return ran.stdout.decode()
+
+
+def measure(parts, script):
+    """Has Chromium draw the parts and run a script, which replaces them with its answer in JSON."""
+    page = f"<meta charset=utf-8><body>{''.join(parts)}<script>{script}</script>"
+    drawn = chromium("pages.html", page, "--dump-dom")
+    return json.loads(html.unescape(re.search("<body>(.*)</body>", drawn)[1]))

@@ -30,7 +30,7 @@ None.
 - A swap is of two neighboring words. A scribe makes one or two mistakes, and a short passage gets fewer, down to one each.
 - A tree has two to four generations of copies, and two to four copies that nobody copied.
 - A passage is refused as too repetitive after 200 tries that each break rule 3.
-- A passage is set from right to left if more of its words run that way than the other. The title is always set from left to right.
+- A passage is set from right to left if more of its words run that way than the other. So is the title, by its own words.
 - No mistake falls on a word that runs the other way from its passage, on the numbers that follow it or on the next word, since it could reorder the printed line. In such a passage none falls on a word with a bracket either, so it needs more than the fewest words.
 - Invisible marks that force the direction of a stretch of text (U+202A to U+202E, and U+2066 to U+2069) are left out. One that stands for a single letter (U+200E or U+200F) stays on its word, and counts as such a letter.
 - A line in a script that Times lacks, such as Armenian or Tamil, is stretched or squeezed to the width that was allowed for it.

@@ -91,6 +91,20 @@ test "a Hebrew title is centered and runs from right to left, on the sheet and t
   })
 }
 
+test "the key squeezes no line of several words below three quarters" with scenarios {
+  passage = "Die Donaudampfschifffahrtsgesellschaft veröffentlichte außergewöhnliche "
+    + "Geschäftsbedingungen betreffend internationale Personenbeförderung\n"
+  with_tool(() => {
+    expect run_command(easy_one, input: passage) == CommandResult { stdout: three_pages }
+    page = read_file("out/key-1.svg") else panic("it was saved")
+    for rest in page.split_text(`textLength="`).list()[1..] {
+      width = rest.cut('"').0.to_int() else panic("it's a number")
+      words = rest.cut_text("</text>").0.split('<').map(part => part.cut('>').1 else "").join("")
+      expect not words.contains(" ") or 4 * width >= 3 * svg.text_width(words, 15)
+    }
+  })
+}
+
 test "input that can't make a puzzle is refused, and nothing is saved" with scenarios {
   with_tool(() => {
     expect run_command("-o a", input: "Call me Ishmael.") == CommandResult {

@@ -52,7 +52,7 @@ Other lookalikes aren't known. No two letters of one script count as the same, s
 **Where the proofs stop.** They're about the order of a copy's words, and not about the SVG that shows it. Splitting the passage into those words is only tested. Words that are typed the same are proved to count as the same, but that "The" and "the," do too, and that lookalikes do, is only tested. The proofs would all hold if every passage were refused.
 
 **Only tested:**
-- The pages. test/solve.py reads the SVG files of 240 puzzles, solves each sheet by trying every tree, and expects just one answer. It compares that with each scrap's lines, the sheet's counts and blank table, the key's tree, cards and table, and "How we know that X existed".
+- The pages. test/solve.py reads the SVG files of 280 puzzles, solves each sheet by trying every tree, and expects just one answer. It compares that with each scrap's lines, the sheet's counts and blank table, the key's tree, cards and table, and "How we know that X existed".
 - Where things are drawn. test/layout.py works that out from the SVG files, at every level and on both papers. Each card has to sit on its own branch and no other. No scrap, instruction, table, card, roundel or footer may cover another or leave its page, and nothing may cross a text. The two papers have to show the same things.
 - How a browser draws the scraps. test/browser.py has Chromium draw over 400 sheets, in many scripts, in mixed directions and with invisible direction marks. Each line has to stay on its scrap, and show just its own mistakes. The test is skipped if Chromium isn't installed.
 - How a browser draws the title. test/titles.py expects it to be centered, with its last mark at the end that its own words call for.

@@ -69,8 +69,8 @@ def outline(element, natural_width):
 
 
 class Page:
-    def __init__(self, svg, natural_width=narrow_width):
-        self.root = xml.fromstring(svg)
+    def __init__(self, root, natural_width=narrow_width):
+        self.root = root
         _, _, self.width, self.height = numbers(self.root.get("viewBox"))
         _, self.blocks, self.footer = self.root
         self.boxes = {}  # Each shape's place on the page, in the order that they're painted.
@@ -182,7 +182,7 @@ def check(passage, level, seed):
     drawn = {}
     for paper in PAPERS:
         sheet, key = make_pages(passage, level, seed, "--paper", paper)
-        pages = [Page(svg) for svg in sheet + key]
+        pages = [Page(xml.fromstring(svg)) for svg in sheet + key]
         for page in pages:
             problem = next(problems(page, paper), None)
             assert not problem, f"--level {level} --seed {seed} --paper {paper}: {passage}\n{problem}"

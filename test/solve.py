@@ -18,6 +18,11 @@ import xml.etree.ElementTree as xml
 SVG = "{http://www.w3.org/2000/svg}"
 LEVELS = ["easy", "medium", "hard", "expert"]
 HEBREW = "בראשית ברא אלהים את השמים ואת הארץ והארץ היתה תהו ובהו וחשך על פני תהום ורוח אלהים מרחפת"
+GERMAN = (
+    "Die Donaudampfschifffahrtsgesellschaft veröffentlichte außergewöhnliche Geschäftsbedingungen "
+    "betreffend internationale Personenbeförderung und die Rechtsschutzversicherungsgesellschaften "
+    "beanstandeten daraufhin sämtliche Haftungsbeschränkungen als unverhältnismäßig"
+)
 PASSAGES = [
     "It was the best of times, it was the worst of times, it was the age of wisdom, it was the age "
     "of foolishness, it was the epoch of belief, it was the epoch of incredulity.",
@@ -26,6 +31,7 @@ PASSAGES = [
     "Day by day <b>Tom</b> & \"Zoë\" had had ]]> enough of {that} song, and sang no more.",
     "row your boat " * 7,
     HEBREW,
+    GERMAN,
 ]
 
 
@@ -104,10 +110,15 @@ def solutions(survivors):
     return [tree for family in families for tree in trees(family)]
 
 
-def marked(group):
-    """Returns the words that a quotation marks as the mistake, and how it marks them."""
-    [span] = group.iter(SVG + "tspan")
-    return span.text, span.get("text-decoration")
+def quotation(group, labels):
+    """Returns a card's or a row's labels, its quotation, and the words that are marked, and how."""
+    lines = group.findall(SVG + "text")[labels:]
+    assert all(int(one.get("y")) < int(below.get("y")) for one, below in itertools.pairwise(lines))
+    spans = list(group.iter(SVG + "tspan"))
+    [(color, decoration)] = {(span.get("fill"), span.get("text-decoration")) for span in spans}
+    assert color not in [None] + [line.get("fill") for line in lines], "the mistake stands out"
+    marked = " ".join(span.text for span in spans)
+    return *texts(group)[:labels], " ".join(texts(group)[labels:]), (marked, decoration)
 
 
 def drawn_tree():
@@ -121,7 +132,7 @@ def drawn_tree():
     tree = {}
     for branch in groups("key", "branch"):
         points = branch.find(SVG + "polyline").get("points").split()
-        cards = [(*texts(card), marked(card)) for card in branch.findall(SVG + "g")]
+        cards = [quotation(card, 1) for card in branch.findall(SVG + "g")]
         tree[tops[points[-1]]] = (bottoms[points[0]], cards)
     return tree
 
@@ -144,7 +155,7 @@ def drawn_rows():
         assert all(top < int(part.get("y") or part.get("cy")) < bottom for part in row)
         circles = row.iter(SVG + "circle")
         dots = {letters[dot.get("cx")]: dot.get("fill") != "none" for dot in circles}
-        rows.append((*texts(row), marked(row), dots))
+        rows.append((*quotation(row, 2), dots))
     return rows
 
 

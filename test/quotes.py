@@ -1,0 +1,83 @@
+#!/usr/bin/env python3
+"""Has Chromium draw puzzles with words of all lengths, and checks that the key can be read.
+
+It also repeats layout.py's checks, with the widths that the texts really have.
+"""
+import itertools
+import random
+import string
+import sys
+import xml.etree.ElementTree as xml
+
+import layout
+from browser import ARABIC, DIGITS, HEBREW, LATIN, direction_of
+from harness import PAPERS, make_pages, measure, skip_without_chromium
+from solve import GERMAN, LEVELS, SVG
+
+# For each text of each page, this gives where its words are drawn, and its width if it's left alone.
+MEASURE = r"""
+const texts = [...document.querySelectorAll("svg")].map(page => [...page.querySelectorAll("text")]);
+const places = texts.map(page => page.map(text => !text.closest(".mistake, .row") ? [] :
+  [...text.textContent.matchAll(/\S+/g)].map(word => text.getExtentOfChar(word.index).x)));
+texts.flat().forEach(text => text.removeAttribute("textLength"));
+document.body.textContent = JSON.stringify(texts.map((page, p) =>
+  page.map((text, t) => ({ places: places[p][t], natural: text.getComputedTextLength() }))));
+"""
+
+
+def letters(first, last):
+    return list(filter(str.isalpha, map(chr, range(ord(first), ord(last) + 1))))
+
+
+# After those that Times has come Armenian, Georgian, Inuktitut, Lao, Tifinagh, N'Ko and Chinese.
+ALPHABETS = [string.ascii_lowercase, string.ascii_uppercase, "mwMW", "iljt", DIGITS] + [
+    letters(*ends) for ends in "àž αω ая АЯ את اي աֆ აჰ ᐁᖽ ກຮ ⴰⵧ ߊߪ 一丿".split()
+]
+
+
+def passages():
+    yield GERMAN
+    rng = random.Random(1)
+    mixtures = [[HEBREW] * 8 + [LATIN, DIGITS], [LATIN] * 8 + [ARABIC, DIGITS]]
+    for alphabets in [[alphabet] for alphabet in ALPHABETS] + mixtures:
+        for longest in (8, 14, 40):
+            words = (rng.choices(rng.choice(alphabets), k=rng.randint(2, longest)) for _ in range(45))
+            yield " ".join(map("".join, words))
+
+
+def problems(svg, measured, paper, direction):
+    root = xml.fromstring(svg)
+    drawn = dict(zip(root.iter(SVG + "text"), measured, strict=True))
+    page = layout.Page(root, lambda text: drawn[text]["natural"])
+    yield from layout.problems(page, paper)
+
+    for group in page.groups("mistake", "row"):
+        labels = 1 if group.get("class") == "mistake" else 2
+        for line in group.findall(SVG + "text")[labels:]:
+            words, box, places = layout.words_of(line), page.box(line), drawn[line]["places"]
+            share = (box.right - box.left) / drawn[line]["natural"]
+            if " " in words and share < 0.75:
+                yield f"{words!r} is squeezed to {share:.0%}"
+            if line.get("direction") != direction or places != sorted(places, reverse=direction == "rtl"):
+                yield f"{words!r} doesn't read {direction}"
+
+
+def main():
+    skip_without_chromium()
+    cases, choices = [], itertools.cycle(itertools.product(PAPERS, LEVELS))
+    for seed, (passage, (paper, level)) in enumerate(zip(passages(), choices)):
+        command = f"--level {level} --seed {seed} --paper {paper}: {passage}"
+        sheet, key = make_pages(passage, level, seed, "--paper", paper)
+        cases += [(svg, paper, direction_of(passage.split()), command) for svg in sheet + key]
+
+    drawn = measure([svg for svg, *_ in cases], MEASURE)
+    failures = [
+        f"{command}\n{problem}"
+        for (svg, paper, direction, command), measured in zip(cases, drawn, strict=True)
+        if (problem := next(problems(svg, measured, paper, direction), None))
+    ]
+    if failures:
+        sys.exit(f"{failures[0]}\n{len(failures)} of {len(cases)} pages are drawn wrong")
+
+
+main()

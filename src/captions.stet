@@ -1,10 +1,13 @@
 // How the key names a mistake.
 import markup
+import unicode/wrapping
 import ./passage
 import ./puzzle { Puzzle }
 import ./scraps
 import ./scribe { Mistake }
 import ./svg { Style }
+
+const leading = 17
 
 pub data Caption {
   mistake: Mistake,
@@ -41,10 +44,37 @@ pub fn of(puzzle: Puzzle) -> List<Caption> {
 
 pub fn Caption.label(self) -> Text { "{@number} · {@mistake.kind.verb}" }
 
-// Draws the mistake in red between its neighbors. A dropped word is struck out.
-pub fn Caption.quote(self, x: Int, y: Int, style: Style) -> Html {
+// Breaks the quotation into lines that can still be read when they're squeezed to the style's
+// width.
+fn Caption.lines(self, style: Style) -> List<Text> {
+  words = @before + @changed + @after
+  wrapping.at_spaces(words, F64(style.max_width), part => F64(svg.least_width(part, style.size)))
+}
+
+// Returns the room that the quotation needs below its first line.
+pub fn Caption.extra_height(self, style: Style) -> Int { (@lines(style).size - 1) * leading }
+
+// Draws the mistake between its neighbors, from the baseline `y` down.
+pub fn Caption.quote(self, x: Int, y: Int, style: Style) -> List<Html> {
+  var shapes = List<Html>(), start = 0
+  for row, line in @lines(style) {
+    min_width = svg.least_width(line, style.size)
+    line_style = Style { ..style, is_right_to_left: @is_right_to_left, min_width }
+    shapes.push(svg.marked_text(x, y + row * leading, @marked(line, start), line, line_style))
+    start += line.size + 1
+  }
+
+  shapes
+}
+
+// Marks in red whatever `line` has of the mistake, and strikes out a dropped word. The line begins
+// at byte `start` of the quotation.
+fn Caption.marked(self, line: Str, start: Int) -> Html {
+  from = max(@before.size - start, 0)
+  to = min(@before.size + @changed.size - start, line.size)
+  if from >= to { return "{line}" }
+
   decoration: Literal = if @mistake.kind is :drop { "line-through" } else { "underline" }
-  marked: Html = "<tspan fill='{svg.red}' text-decoration='{decoration}'>{@changed}</tspan>"
-  directed = Style { ..style, is_right_to_left: @is_right_to_left }
-  svg.marked_text(x, y, "{@before}{marked}{@after}", @before + @changed + @after, directed)
+  changed: Html = "<tspan fill='{svg.red}' text-decoration='{decoration}'>{line[from..to]}</tspan>"
+  "{line[..from]}{changed}{line[to..]}"
 }

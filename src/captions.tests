@@ -7,3 +7,22 @@ test "a caption quotes the mistake between its neighbors" (seed: u32) {
     == ["1/1:_ b", "2/1:b _ d", "3/1:d _ f", "4/1:f _"]
   expect captions[1].changed == if captions[1].mistake.kind is :drop { "c" } else { "c c" }
 }
+
+test "a quotation that takes two lines is marked on both" {
+  caption = Caption {
+    mistake: Mistake { kind: :swap, at: 1 },
+    number: 1,
+    line: 1,
+    before: "naïve ",
+    changed: "mole vole",
+    after: " tale",
+    is_right_to_left: false,
+  }
+
+  narrow = Style { max_width: 70 }
+  lines = caption.quote(0, 0, narrow).map(line => line.xml())
+  expect lines.size == 2 and caption.extra_height(narrow) == leading
+  expect lines[0].contains(">naïve <tspan ") and lines[0].ends_with(">mole</tspan></text>")
+  expect lines[1].contains("><tspan ") and lines[1].ends_with(">vole</tspan> tale</text>")
+  expect caption.quote(0, 0, Style {}).size == 1 and caption.extra_height(Style {}) == 0
+}

@@ -7,9 +7,10 @@ import ./stemma { original }
 import ./svg { Block, Paper, Style, content_width, roundel_radius }
 
 const card_width = 176
-const card_height = 42
 const card_gap = 4
 const stem = 14  // The length of bare line beside a roundel, a fork or a card.
+const card_style = Style { size: 15, anchor: :middle, max_width: card_width - 10 }
+const row_style = Style { size: 15, anchor: :middle, max_width: 250 }
 
 pub fn pages(puzzle: Puzzle, title: Str, paper: Paper) -> List<Text> {
   mistakes = captions.of(puzzle)
@@ -41,8 +42,10 @@ data Place { left: Int, width: Int, y: Int }
 
 fn Place.x(self) -> Int { @left + @width / 2 }
 
+fn card_height(caption: Caption) -> Int { 42 + caption.extra_height(card_style) }
+
 // Gives each line of descent a column of its own, so that no two branches can cross.
-fn lay_out(puzzle: Puzzle) -> List<Place> {
+fn lay_out(puzzle: Puzzle, mistakes: [Caption]) -> List<Place> {
   tree = puzzle.tree
   column_width = content_width / tree.breadth(original)
   var places =
@@ -51,7 +54,7 @@ fn lay_out(puzzle: Puzzle) -> List<Place> {
     var left = places[parent].left
     for child in tree.children(parent) {
       width = tree.breadth(child) * column_width
-      cards = tree.own_mistakes(child).size * (card_height + card_gap) - card_gap
+      cards = made_in(puzzle, child, mistakes).sum(each => card_height(each) + card_gap) - card_gap
       places[child] = Place {
         left,
         width,
@@ -66,7 +69,7 @@ fn lay_out(puzzle: Puzzle) -> List<Place> {
 }
 
 fn draw_tree(puzzle: Puzzle, mistakes: [Caption]) -> Block {
-  places = lay_out(puzzle)
+  places = lay_out(puzzle, mistakes)
   var drawing = Block { height: 0, shapes: [] }
   for at, manuscript in puzzle.tree.manuscripts {
     place = places[at]
@@ -87,10 +90,11 @@ fn draw_branch(from: Place, to: Place, mistakes: [Caption]) -> Html {
   (top, bottom) = (from.y + roundel_radius, to.y - roundel_radius)
   fork = top + stem
   points = "{from.x()},{top} {from.x()},{fork} {to.x()},{fork} {to.x()},{bottom}"
-  cards = List.filled_by(
-    mistakes.size,
-    row => draw_card(to.x(), fork + stem + row * (card_height + card_gap), mistakes[row]),
-  )
+  var cards = List<Html>(), y = fork + stem
+  for caption in mistakes {
+    cards.push(draw_card(to.x(), y, caption))
+    y += card_height(caption) + card_gap
+  }
 
   """
     <g class="branch"><polyline points="{points}" fill="none" stroke="{svg.ink}" stroke-width="2"
@@ -100,12 +104,11 @@ fn draw_branch(from: Place, to: Place, mistakes: [Caption]) -> Html {
 
 fn draw_card(x: Int, top: Int, caption: Caption) -> Html {
   label = "{caption.label()} in line {caption.line}"
-  style = Style { size: 15, anchor: :middle, max_width: card_width - 10 }
   """
     <g class="mistake"><rect x="{x - card_width / 2}" y="{top}" width="{card_width}"
-      height="{card_height}" rx="5" fill="#fffaec" stroke="{svg.pale_ink}"/>
-    {svg.text(x, top + 15, label, Style { ..style, size: 13, color: svg.faded_ink })}
-    {caption.quote(x, top + 33, style)}</g>
+      height="{card_height(caption)}" rx="5" fill="#fffaec" stroke="{svg.pale_ink}"/>
+    {svg.text(x, top + 15, label, Style { ..card_style, size: 13, color: svg.faded_ink })}
+    {caption.quote(x, top + 33, card_style)}</g>
     """
 }
 
@@ -125,23 +128,24 @@ fn listed(items: [Text]) -> Text {
 }
 
 fn fill_grid(puzzle: Puzzle, mistakes: [Caption]) -> Block {
-  var filled = grid.blank(puzzle)
+  heights = mistakes.map(caption => grid.row_height + caption.extra_height(row_style))
+  var filled = grid.ruled(puzzle, heights), top = grid.row_height
   for row, caption in mistakes {
-    filled.shapes.push(fill_row(puzzle, caption, grid.baseline(row)))
+    filled.shapes.push(fill_row(puzzle, caption, top + grid.baseline))
+    top += heights[row]
   }
 
   filled
 }
 
 fn fill_row(puzzle: Puzzle, caption: Caption, y: Int) -> Html {
-  style = Style { size: 15, anchor: :middle }
   label_style = Style { size: 13, color: svg.faded_ink }
   var shapes: List<Html> = [
-    svg.text(grid.line_column_width / 2, y, "{caption.line}", style),
+    svg.text(grid.line_column_width / 2, y, "{caption.line}", row_style),
     svg.text(grid.line_column_width + 10, y, caption.label(), label_style),
-    caption.quote(270, y, Style { ..style, max_width: 250 }),
   ]
 
+  shapes.append(caption.quote(270, y, row_style))
   survivors = puzzle.survivors()
   for column, at in survivors {
     if not puzzle.tree.manuscripts[at].mistakes.has(caption.mistake) { continue }

@@ -12,7 +12,7 @@ test "the whole tree is on the first page, with each mistake once" (level: Level
 
 test "each branch has room for its cards, apart from its siblings" (level: Level, seed: u32) {
   made = puzzles.make(alice, level, seed)
-  places = lay_out(made)
+  places = lay_out(made, captions.of(made))
   for at, place in places {
     var free_from = place.left
     for child in made.tree.children(at) {

@@ -29,6 +29,7 @@ pub data Style {
   anchor: Anchor = :start,
   is_right_to_left: Bool = false,
   max_width: Int = content_width,  // Wider text is squeezed to fit.
+  min_width: Int = 0,              // Text that's held to its estimated width gets at least this.
 }
 
 // A strip of a page, drawn with its top left corner at 0, 0. It's never split between pages.
@@ -52,6 +53,22 @@ fn percent_of_em(c: Char) -> Int {
   }
 }
 
+// Returns a width that leaves text at least three quarters of its natural width. That's less than
+// the estimate only for ASCII, whose widths we know. A letter that Times lacks may well be square.
+pub fn least_width(text: Str, size: Int) -> Int {
+  percent = text.char_list().sum(c => {
+    if Int(c) < 128 {
+      (percent_of_em(c) * 4).ceil_div(5)
+    } else if has_unknown_width(c) {
+      75
+    } else {
+      percent_of_em(c)
+    }
+  })
+
+  (percent * size).ceil_div(100)
+}
+
 // Times has only these scripts, so a browser draws other letters in a font of its own choice. East
 // Asian ones are square in any font, and a modifier is a small mark such as an apostrophe.
 fn has_unknown_width(c: Char) -> Bool {
@@ -67,7 +84,7 @@ pub fn text(x: Int, y: Int, words: Str, style: Style) -> Html {
 
 // Like `text`, for words with markup among them, which read as `plain` without it.
 pub fn marked_text(x: Int, y: Int, words: Html, plain: Str, style: Style) -> Html {
-  width = text_width(plain, style.size)
+  width = max(text_width(plain, style.size), style.min_width)
   may_overrun = width > style.max_width or plain.char_list().any(has_unknown_width)
   forced_width: Int? = if may_overrun { min(width, style.max_width) } else { none }
   direction = if style.is_right_to_left { "rtl" } else { "ltr" }

@@ -16,6 +16,13 @@ test "text that Times has no letters for is held to the width that was allowed f
   expect text(0, 0, armenian, Style {}).xml().contains("textLength=\"{text_width(armenian, 16)}\"")
 }
 
+// The estimate says that both fit, but Liberation Serif draws the first over its line number.
+test "a line of wide Hebrew letters is held to its room, and an ordinary one is left alone" {
+  scrap = Style { max_width: 284 }
+  expect text(0, 0, "משפחתם ממשפחת השמעתם השמעתם מאת", scrap).xml().contains("textLength=\"284\"")
+  expect not text(0, 0, "ויאמר אלהים יהי אור ויהי אור וירא", scrap).xml().contains("textLength")
+}
+
 expect text_width("ЖШЩЮ", 100) >= 394  // That's its width in Times.
 
 expect paragraph("moon moon moon", Style { size: 15, max_width: 80 }).height == 2 * 20

@@ -34,11 +34,15 @@ ALPHABETS = [string.ascii_lowercase, string.ascii_uppercase, "mwMW", "iljt", DIG
     letters(*ends) for ends in "àž αω ая АЯ את اي աֆ აჰ ᐁᖽ ກຮ ⴰⵧ ߊߪ 一丿".split()
 ]
 
+# A line can be far wider than most in its script, if it has only these.
+ALPHABETS += "שקמאת סעפרבל سشصضطظ سشصطلامنة љњмф ωψώ ΜΉЉŴ ǅǆ խպա ᙶᙵᙲᙱ ᚏᚔᚊᚅ".split()
+
 
 def passages():
     yield GERMAN
     rng = random.Random(1)
     mixtures = [[HEBREW] * 8 + [LATIN, DIGITS], [LATIN] * 8 + [ARABIC, DIGITS]]
+    mixtures += [[LATIN, symbols] for symbols in ("😀", "→©", "½Ⅷ")]
     for alphabets in [[alphabet] for alphabet in ALPHABETS] + mixtures:
         for longest in (8, 14, 40):
             words = (rng.choices(rng.choice(alphabets), k=rng.randint(2, longest)) for _ in range(45))

@@ -33,6 +33,6 @@ None.
 - A passage is set from right to left if more of its words run that way than the other. So is the title, by its own words.
 - No mistake falls on a word that runs the other way from its passage, on the numbers that follow it or on the next word, since it could reorder the printed line. In such a passage none falls on a word with a bracket either, so it needs more than the fewest words.
 - Invisible marks that force the direction of a stretch of text (U+202A to U+202E, and U+2066 to U+2069) are left out. One that stands for a single letter (U+200E or U+200F) stays on its word, and counts as such a letter.
-- A line in a script that Times lacks, such as Armenian or Tamil, is stretched or squeezed to the width that was allowed for it.
+- A line in a script that Times lacks, such as Armenian or Tamil, is stretched or squeezed to the width that was allowed for it. A line of unusually wide letters or symbols is squeezed to fit.
 - A line of a quotation on the key keeps at least three quarters of its natural width, unless it has just one word. A long quotation takes more lines, on a taller card or row, but the rows of the sheet's blank table stay alike.
 - The key's tree starts on its second page if it doesn't fit below the heading.

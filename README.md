@@ -54,11 +54,12 @@ Other lookalikes aren't known. No two letters of one script count as the same, s
 **Only tested:**
 - The pages. test/solve.py reads the SVG files of 280 puzzles, solves each sheet by trying every tree, and expects just one answer. It compares that with each scrap's lines, the sheet's counts and blank table, the key's tree, cards and table, and "How we know that X existed".
 - Where things are drawn. test/layout.py works that out from the SVG files, at every level and on both papers. Each card has to sit on its own branch and no other. No scrap, instruction, table, card, roundel or footer may cover another or leave its page, and nothing may cross a text. The two papers have to show the same things.
-- How a browser draws the scraps. test/browser.py has Chromium draw over 400 sheets, in many scripts, in mixed directions and with invisible direction marks. Each line has to stay on its scrap, and show just its own mistakes. The test is skipped if Chromium isn't installed.
+- How a browser draws the scraps. test/browser.py has Chromium draw over 400 sheets, in many scripts, in mixed directions and with invisible direction marks. Each line has to stay on its scrap, and show just its own mistakes.
 - How a browser draws the title. test/titles.py expects it to be centered, with its last mark at the end that its own words call for.
-- That a page prints on one sheet. test/printer.py has Chromium print a puzzle of each level on each paper, and is skipped without it too.
+- How a browser draws the key's quotations. test/quotes.py gives it words of all lengths in many scripts. A line of several words has to keep three quarters of its natural width, and read in the passage's direction. It also repeats layout.py's checks with the texts' real widths.
+- That a page prints on one sheet. test/printer.py has Chromium print a puzzle of each level on each paper.
 - That nothing on a sheet but the texts shows who copied whom. Sheets for different trees, with as many lines, are the same once their texts are taken out. The line breaks follow from the texts, and the letters are shuffled.
 - That a long enough passage gets a puzzle with the right number of mistakes, and that one that's too short or too repetitive is refused.
 - That saving doesn't overwrite or mix pages, and leaves all of them or none after a kill, a power cut or a failing disk.
 
-No test looks at other browsers and fonts.
+The tests that use Chromium are skipped if it isn't installed. None looks at other browsers, or at fonts other than Liberation and DejaVu. The program estimates widths, so a much wider font could be squeezed harder, or run past its place.

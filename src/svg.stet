@@ -13,6 +13,7 @@ pub table Paper | width: F64 | height: F64 {
 const margin = 48
 const footer_height = 16
 const block_gap = 16
+const overhang = 6             // How far text can stray past its room, and still touch nothing.
 pub const content_width = 744  // It's the same on any paper, so that lines break alike.
 
 pub const ink = "#33261a"
@@ -35,7 +36,7 @@ pub data Style {
 // A strip of a page, drawn with its top left corner at 0, 0. It's never split between pages.
 pub data Block { height: Int, shapes: List<Html> }
 
-// Estimates the width of text in Times, erring on the wide side.
+// Estimates the width of text in Times, erring on the wide side for most letters.
 pub fn text_width(text: Str, size: Int) -> Int {
   (text.char_list().sum(c => percent_of_em(c)) * size).ceil_div(100)
 }
@@ -53,21 +54,35 @@ fn percent_of_em(c: Char) -> Int {
   }
 }
 
-// Returns a width that leaves text at least three quarters of its natural width. That's less than
-// the estimate only for ASCII, whose widths we know. A letter that Times lacks may well be square.
-pub fn least_width(text: Str, size: Int) -> Int {
-  percent = text.char_list().sum(c => {
-    if Int(c) < 128 {
-      (percent_of_em(c) * 4).ceil_div(5)
-    } else if has_unknown_width(c) {
-      75
-    } else {
-      percent_of_em(c)
-    }
-  })
-
-  (percent * size).ceil_div(100)
+// Like `text_width`, but closer where that's far out. The two differ because `text_width` decides
+// where a scrap's lines break, which has to stay the same for a seed.
+fn natural_width(text: Str, size: Int) -> Int {
+  (text.char_list().sum(c => natural_percent_of_em(c)) * size).ceil_div(100)
 }
+
+// These were measured in Chromium. Hebrew and Arabic are escaped, or they'd reorder the rows.
+fn natural_percent_of_em(c: Char) -> Int {
+  match c {
+    'ι' | 'ί' | '\u{5d5}' | '\u{5d6}' | '\u{5d9}' | '\u{5df}' | '\u{627}' => 30
+    'а' | 'е' | 'с' | 'т' | 'ε' | 'τ' | '\u{5d2}' | '\u{5e0}' | '\u{644}' | '\u{646}' => 45
+    '\u{5d1}' | '\u{5d3}' | '\u{5da}'..='\u{5dc}' | '\u{5e5}' | '\u{5e6}' | '\u{5e8}' => 57
+    'љ' | 'њ' | 'ŵ' | '\u{5e7}' | '\u{5e9}' => 72
+    'м' | 'ф' | 'ψ' | 'ω' | 'ώ' | '\u{5d0}'..='\u{5ea}' => 66  // With the rest of Hebrew.
+    'Μ' | 'Ή' | 'Ύ' | 'Љ' | 'Њ' | 'Ŵ' | '―' | '\u{633}'..='\u{638}' => 95
+    'Ǆ'..='ǌ' | 'Ǳ'..='ǳ' => 135
+    '\u{1670}'..='\u{169a}' => 165  // The widest syllables of Inuktitut, and Ogham.
+    else => if is_sign(c) { 125 } else if has_unknown_width(c) { 95 } else { percent_of_em(c) }
+  }
+}
+
+// Such as an arrow, an emoji or a fraction.
+fn is_sign(c: Char) -> Bool {
+  Int(c) > 0x7f
+    and unicode.category(c) is :math_symbol | :other_symbol | :other_number | :letter_number
+}
+
+// Returns a width that leaves text three quarters of its natural width, with a little to spare.
+pub fn least_width(text: Str, size: Int) -> Int { (natural_width(text, size) * 4).ceil_div(5) }
 
 // Times has only these scripts, so a browser draws other letters in a font of its own choice. East
 // Asian ones are square in any font, and a modifier is a small mark such as an apostrophe.
@@ -85,8 +100,15 @@ pub fn text(x: Int, y: Int, words: Str, style: Style) -> Html {
 // Like `text`, for words with markup among them, which read as `plain` without it.
 pub fn marked_text(x: Int, y: Int, words: Html, plain: Str, style: Style) -> Html {
   width = max(text_width(plain, style.size), style.min_width)
-  may_overrun = width > style.max_width or plain.char_list().any(has_unknown_width)
-  forced_width: Int? = if may_overrun { min(width, style.max_width) } else { none }
+  forced_width: Int? = if plain.char_list().any(has_unknown_width) {
+    min(width, style.max_width)
+  } else if width > style.max_width
+      or natural_width(plain, style.size) > style.max_width + overhang {
+    style.max_width
+  } else {
+    none
+  }
+
   direction = if style.is_right_to_left { "rtl" } else { "ltr" }
   """
     <text x="{x}" y="{y}" font-size="{style.size}" fill="{style.color}" direction="{direction}"

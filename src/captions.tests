@@ -26,3 +26,14 @@ test "a quotation that takes two lines is marked on both" {
   expect lines[1].contains("><tspan ") and lines[1].ends_with(">vole</tspan> tale</text>")
   expect caption.quote(0, 0, Style {}).size == 1 and caption.extra_height(Style {}) == 0
 }
+
+test "a quotation's lines keep all its words, whatever they are" (parts: List<Text>, width: u8) {
+  words = List.filled_by(9, at => "{at}{parts.get(at) else ""}").join(" ")
+  made = puzzles.make(words, :easy, 1) catch _ { return }
+  style = Style { max_width: width }
+  for caption in of(made) {
+    lines = caption.lines(style)
+    expect lines.join(" ") == caption.before + caption.changed + caption.after
+    expect caption.quote(0, 0, style).size == lines.size
+  }
+}

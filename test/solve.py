@@ -214,6 +214,8 @@ def check_sheet(survivors, parents, numbered):
     assert ("Every copy has survived." in said) == ("X" not in parents)
     assert ruled_table("sheet") == (["Line", "Mistake", *copies], len(numbered))
     assert texts(table("sheet")) == ["Line", "Mistake", *copies], "the sheet's table is blank"
+    heights = sorted({int(rule.get("y2")) for rule in table("sheet").findall(SVG + "line")})
+    assert len({bottom - top for top, bottom in itertools.pairwise(heights)}) == 1, "rows are alike"
 
 
 def check_key(lines, survivors, parents, mistakes, numbered):

@@ -12,7 +12,7 @@ PAPERS = {"a4": (210, 297), "letter": (8.5 * 25.4, 11 * 25.4)}  # In millimeters
 
 
 def make_pages(passage, level, seed, *options):
-    """Returns the SVG files of a puzzle's sheet, and those of its key, in the order of the pages."""
+    """Returns the SVG files of a puzzle's sheet, and those of its key, in order."""
     command = [os.environ["PROGRAM"], "--out", "out", "--level", level, "--seed", str(seed)]
     subprocess.run([*command, *options], input=passage.encode(), stdout=subprocess.PIPE, check=True)
     files = sorted(pathlib.Path("out").iterdir(), key=lambda file: (len(file.name), file.name))

@@ -6,10 +6,11 @@ It needs no browser, so it takes a text to be as narrow as it could well be.
 import collections
 import itertools
 import re
+import sys
 import xml.etree.ElementTree as xml
 
 from harness import PAPERS, make_pages
-from solve import LEVELS, PASSAGES, SVG
+from solve import GERMAN, LEVELS, PASSAGES, SVG
 
 UNITS_PER_MM = 4
 MARGIN = 10 * UNITS_PER_MM  # A printer may not reach any nearer to the edge.
@@ -124,7 +125,8 @@ def covered_pieces(page):
     """Scraps, tables, cards, roundels and loose texts are apart, and so are the page's blocks."""
     pieces = page.groups("manuscript", "mistake", "node")
     pieces += page.root.findall(f".//{SVG}g[{SVG}text='Mistake'][{SVG}line]")
-    pieces += page.root.findall(f".//{SVG}g[{SVG}rect][{SVG}circle][{SVG}text='O']")  # Room to draw.
+    room_to_draw = f".//{SVG}g[{SVG}rect][{SVG}circle][{SVG}text='O']"
+    pieces += page.root.findall(room_to_draw)
     within = {part for piece in pieces for part in piece.iter()}
     pieces += [text for text in page.root.iter(SVG + "text") if text not in within]
     printable = Box(MARGIN, MARGIN, page.width - MARGIN, page.height - MARGIN)
@@ -139,7 +141,7 @@ def covered_pieces(page):
 
 
 def misplaced_cards(page):
-    """A card is on the last stretch of its branch, which leads to just one copy, and on no other."""
+    """A card is on the last stretch of its branch, which leads to one copy, and on no other."""
     lines = {branch: page.boxes[branch.find(SVG + "polyline")] for branch in page.groups("branch")}
     for branch, (*_, last) in lines.items():
         others = [stretch for other in lines if other is not branch for stretch in lines[other]]
@@ -184,8 +186,8 @@ def check(passage, level, seed):
         sheet, key = make_pages(passage, level, seed, "--paper", paper)
         pages = [Page(xml.fromstring(svg)) for svg in sheet + key]
         for page in pages:
-            problem = next(problems(page, paper), None)
-            assert not problem, f"--level {level} --seed {seed} --paper {paper}: {passage}\n{problem}"
+            for problem in problems(page, paper):
+                sys.exit(f"--level {level} --seed {seed} --paper {paper}: {passage}\n{problem}")
         drawn[paper] = [list(map(xml.tostring, block)) for page in pages for block in page.blocks]
     assert drawn["a4"] == drawn["letter"], f"--level {level} --seed {seed}: the papers differ"
 
@@ -195,6 +197,10 @@ def main():
     for level in LEVELS:
         for seed, passage in enumerate(PASSAGES * 3):
             check(passage, level, seed)
+
+        # This is long enough to have two tall cards on one branch.
+        for seed in range(3):
+            check(f"{GERMAN} " * 4, level, seed)
 
         # These scraps fill a page, are too tall for US Letter, and are too tall for either paper.
         for count in (400, 470, 520):

@@ -14,7 +14,7 @@ from browser import ARABIC, DIGITS, HEBREW, LATIN, direction_of
 from harness import PAPERS, make_pages, measure, skip_without_chromium
 from solve import GERMAN, LEVELS, SVG
 
-# For each text of each page, this gives where its words are drawn, and its width if it's left alone.
+# For each text of each page, this gives where its words are drawn, and its natural width.
 MEASURE = r"""
 const texts = [...document.querySelectorAll("svg")].map(page => [...page.querySelectorAll("text")]);
 const places = texts.map(page => page.map(text => !text.closest(".mistake, .row") ? [] :
@@ -45,8 +45,10 @@ def passages():
     mixtures += [[LATIN, symbols] for symbols in ("😀", "→©", "½Ⅷ")]
     for alphabets in [[alphabet] for alphabet in ALPHABETS] + mixtures:
         for longest in (8, 14, 40):
-            words = (rng.choices(rng.choice(alphabets), k=rng.randint(2, longest)) for _ in range(45))
-            yield " ".join(map("".join, words))
+            yield " ".join(
+                "".join(rng.choices(rng.choice(alphabets), k=rng.randint(2, longest)))
+                for _ in range(45)
+            )
 
 
 def problems(svg, measured, paper, direction):
@@ -62,7 +64,8 @@ def problems(svg, measured, paper, direction):
             share = (box.right - box.left) / drawn[line]["natural"]
             if " " in words and share < 0.75:
                 yield f"{words!r} is squeezed to {share:.0%}"
-            if line.get("direction") != direction or places != sorted(places, reverse=direction == "rtl"):
+            in_order = sorted(places, reverse=direction == "rtl")
+            if line.get("direction") != direction or places != in_order:
                 yield f"{words!r} doesn't read {direction}"
 
 

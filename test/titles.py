@@ -11,9 +11,10 @@ MEASURE = r"""
 document.body.textContent = JSON.stringify([...document.querySelectorAll("svg")].map(page => {
   const title = page.querySelectorAll("text")[1], middle = box => box.x + box.width / 2;
   const places = [...Array(title.getNumberOfChars()).keys()].map(at => title.getExtentOfChar(at).x);
+  const ends = { [Math.min(...places)]: "left", [Math.max(...places)]: "right" };
   return {
     offset: middle(title.getBoundingClientRect()) - middle(page.getBoundingClientRect()),
-    end: { [Math.min(...places)]: "left", [Math.max(...places)]: "right" }[places.at(-1)] ?? "neither",
+    end: ends[places.at(-1)] ?? "neither",
   };
 }));
 """

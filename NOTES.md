@@ -14,6 +14,9 @@ None.
 8. The same passage, level and seed make the same puzzle on either paper, with the same line breaks. The table of lookalikes never changes the puzzle for a passage in one script.
 9. Nothing on a page hides any of its text, and each mistake is drawn on its own branch and no other.
 10. No mistake falls on a word whose lookalike, by the table in README.md, is within two words of it.
+11. No two puzzles in a set have the same answer. Two answers are the same if every letter, X too, has the same parent in both.
+12. Each puzzle in a set is the one that its seed makes alone, and every key, row and hint is true of the sheet with its number.
+13. Nothing in the visitors' file but the texts shows who copied whom, even in its source.
 
 ## Other rules
 - The sheet shows the original. Without it nobody could tell which of two word orders is the mistake, and several trees would fit.
@@ -36,3 +39,8 @@ None.
 - A line in a script that Times lacks, such as Armenian or Tamil, is stretched or squeezed to the width that was allowed for it. A line of unusually wide letters or symbols is squeezed to fit.
 - A line of a quotation on the key keeps at least three quarters of its natural width, unless it has just one word. A long quotation takes more lines, on a taller card or row, but the rows of the sheet's blank table stay alike.
 - The key's tree starts on its second page if it doesn't fit below the heading.
+- The 1,000 seeds that a set may try include its first. A negative seed counts up to 0 and on.
+- A set's page has its puzzle's number at the top right, in 17-point type. The margin is only 12 mm, so that comes within 6 mm of the paper's edge, where all else keeps 10 mm away.
+- Every page of answers repeats the title as well as the columns' headings. The hints have the title on their first page, outside the slips. Both have the level and the set's first and last seeds at the foot.
+- A slip has only its puzzle's number, its own number and its hint. None mentions X, and hint 3 doesn't say how its scrap was chosen, since that would tell which were copied from X.
+- The HTML files shrink a tall page only in print, and keep its proportions. On the screen it has its full size.

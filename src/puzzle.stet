@@ -189,5 +189,16 @@ pub fn Puzzle.survivors(self) -> List<Size> {
   survivors.sorted_by(at => @letters[at])
 }
 
+// Returns the letter of each copy's parent, by the copy's own. They're in the order of the
+// alphabet, so a lost copy is last.
+pub fn Puzzle.answer(self) -> Map<Char, Char> {
+  var parents = Map<Char, Char>()
+  for at in List.filled_by(@level.copies, at => at + 1).sorted_by(at => @letters[at]) {
+    parents[@letters[at]] = @letters[@tree.manuscripts[at].parent]
+  }
+
+  parents
+}
+
 // This is printed on every page, so that a key can be matched to its sheet.
 pub fn Puzzle.label(self) -> Text { "{@level.name} · seed {@seed}" }

@@ -12,7 +12,7 @@ const stem = 14  // The length of bare line beside a roundel, a fork or a card.
 const card_style = Style { size: 15, anchor: :middle, max_width: card_width - 10 }
 const row_style = Style { size: 15, anchor: :middle, max_width: 250 }
 
-pub fn pages(puzzle: Puzzle, title: Str, paper: Paper) -> List<Text> {
+pub fn pages(puzzle: Puzzle, title: Str, paper: Paper, header: Str = "") -> List<Text> {
   mistakes = captions.of(puzzle)
   introduction = "Each mistake is on the branch where it was made, and is handed down from there."
   var blocks: List<Block> = [
@@ -29,7 +29,7 @@ pub fn pages(puzzle: Puzzle, title: Str, paper: Paper) -> List<Text> {
   legend =
     "A red dot marks the copy in which a mistake was made, and a ring each one that inherited it."
   blocks.push(svg.section("Who has which mistake", legend, fill_grid(puzzle, mistakes)))
-  svg.pages(blocks, "Key · {puzzle.label()}", paper)
+  svg.pages(blocks, "Key · {puzzle.label()}", paper, header)
 }
 
 fn made_in(puzzle: Puzzle, at: Size, mistakes: [Caption]) -> List<Caption> {

@@ -1,10 +1,11 @@
-// The command, which reads a passage and saves a puzzle's pages in a new folder.
+// The command, which reads a passage and saves the pages of a puzzle, or of a set, in a new folder.
 import cli
 import file_trees
 import io
 import system
 import ./key
-import ./puzzle { Level, Refusal }
+import ./puzzle { Level, Puzzle, Refusal }
+import ./puzzle_set { Count, PuzzleSet }
 import ./sheet
 import ./svg { Paper }
 
@@ -15,6 +16,7 @@ data Options {
   level: Level = :medium,  // one copy is lost on hard and expert sheets
   paper: Paper = :a4,  // the size of the pages
   seed: Int?,  // make the same puzzle again (a seed is printed on each page)
+  count: Count?,  // make a set of 1 to 60 puzzles, whose answers all differ
   title: Text = "A puzzle for manuscript detectives",  // a line to go under the heading
 }
 
@@ -22,7 +24,8 @@ Options is cli.Cli {
   file as "FILE", out as "-o --out FOLDER", level as "-l --level", paper as "--paper"
 }
 
-data Page { name: Text, svg: Text }
+data File { name: Text, contents: Text }
+data Output { summary: Text, label: Text, files: List<File> }
 data Failure { exit_code: u8, message: Text }
 
 const unsuitable_passage: u8 = 1
@@ -47,8 +50,8 @@ fn explain(refusal: Refusal, level: Level) -> Text {
   }
 }
 
-// The folder appears whole or not at all, so it never mixes the pages of two puzzles.
-fn save(folder: Path, pages: [Page]) {
+// The folder appears whole or not at all, so it never mixes the pages of two runs.
+fn save(folder: Path, files: [File]) {
   options = system.TreeOptions {
     max_total_bytes: Size.largest(),
     mode: 0o666,
@@ -56,24 +59,48 @@ fn save(folder: Path, pages: [Page]) {
   }
 
   file_trees.save_tree_with(folder, options, (edit writer) => {
-    for page in pages { writer.add_file(page.name, fill: add => add(page.svg)) }
+    for file in files { writer.add_file(file.name, fill: add => add(file.contents)) }
   })
 }
 
-fn numbered(name: Str, svgs: [Text]) -> List<Page> {
-  List.filled_by(svgs.size, at => Page { name: "{name}-{at + 1}.svg", svg: svgs[at] })
+fn numbered(name: Str, svgs: [Text]) -> List<File> {
+  List.filled_by(svgs.size, at => File { name: "{name}-{at + 1}.svg", contents: svgs[at] })
+}
+
+fn one_puzzle(made: Puzzle, title: Str, paper: Paper) -> Output {
+  files = numbered("sheet", sheet.pages(made, title, paper))
+    + numbered("key", key.pages(made, title, paper))
+  Output { summary: files.map(file => file.name).join(", "), label: made.label(), files }
+}
+
+fn whole_set(set: PuzzleSet, title: Str, paper: Paper) -> Output {
+  var sheets = List<File>(), keys = List<File>()
+  for at, made in set.puzzles {
+    (number, header) = ((at + 1).zero_pad(2), puzzle_set.name(at))
+    sheets.append(numbered("{number}-sheet", sheet.pages(made, title, paper, header)))
+    keys.append(numbered("{number}-key", key.pages(made, title, paper, header)))
+  }
+
+  summary = set.puzzles.size.with_noun("puzzle", "puzzles")
+  Output { summary, label: set.label(), files: sheets + keys }
+}
+
+fn make(text: Str, seed: Int, options: Options) -> Output {
+  if options.count is some(count) {
+    whole_set(puzzle_set.make(text, options.level, seed, count), options.title, options.paper)
+  } else {
+    one_puzzle(puzzle.make(text, options.level, seed), options.title, options.paper)
+  }
 }
 
 fn run(options: Options) {
   text = read_passage(options.file)
   seed = options.seed else Random.below(1_000_000)
-  made = puzzle.make(text, options.level, seed) catch refusal {
+  output = make(text, seed, options) catch refusal {
     fail Failure { exit_code: unsuitable_passage, message: explain(refusal, options.level) }
   }
 
-  pages = numbered("sheet", sheet.pages(made, options.title, options.paper))
-    + numbered("key", key.pages(made, options.title, options.paper))
-  save(options.out.path(), pages) catch e {
+  save(options.out.path(), output.files) catch e {
     advice = match e.code {
       "exists" => ". Give --out a new or empty folder"
       "invalid" => ". Give --out a path that ends in the folder's name"
@@ -84,12 +111,17 @@ fn run(options: Options) {
     fail Failure { exit_code: not_saved, message: "can't save {options.out.text()}: {e}{advice}" }
   }
 
-  names = pages.map(page => page.name).join(", ")
-  Console.print("Saved {names} in {options.out.text()} ({made.label()})")
+  Console.print("Saved {output.summary} in {options.out.text()} ({output.label})")
+}
+
+// Left to itself, cli wouldn't name the range for a count such as "ten".
+fn with_count_range(take e: cli.Error) -> cli.Error {
+  if e.name != "--count" or e.reason is :repeated { return e }
+  cli.invalid("scribes", "--count has to be a whole number from 1 to 60")
 }
 
 fn main() -> u8 {
-  options = cli.read<Options>("scribes") catch e { return cli.report(e) }
+  options = cli.read<Options>("scribes") catch e { return cli.report(with_count_range(e)) }
   run(options) catch failure {
     return io.report(failure.exit_code, "scribes: {system.unquoted_line(failure.message)}")
   }

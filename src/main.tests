@@ -149,3 +149,101 @@ test "two runs at once don't mix their pages" with scenarios {
 test "a kill, a power cut or a failing disk leaves all the pages or none" with scenarios {
   with_tool(() => check_all_or_nothing("in -o a -l easy --seed 1"))
 }
+
+const tyger = """
+  Tyger Tyger, burning bright,
+  In the forests of the night;
+  What immortal hand or eye,
+  Could frame thy fearful symmetry?
+
+  In what distant deeps or skies
+  Burnt the fire of thine eyes?
+  On what wings dare he aspire?
+  What the hand, dare seize the fire?
+  """
+
+const one_tyger = "--level hard --seed 3 --count 1 --paper letter --title 'The Tyger'"
+
+test "a set prints its size, and its first and last seeds" with scenarios {
+  (options, passage, printed) = each(
+    ("--level easy --seed 1 --count 30", fox, "30 puzzles in out (easy · seeds 1 to 38)"),
+    (one_tyger, tyger, "1 puzzle in out (hard · seed 3)"),
+    (
+      "--level easy --seed 0 --count 60",
+      "one two three four five six seven\n",
+      "60 puzzles in out (easy · seeds 0 to 121)",
+    ),
+    (
+      "--level easy --seed 9223372036854775807 --count 3",
+      fox,
+      "3 puzzles in out (easy · seeds 9223372036854775807 to 1)",
+    ),
+  )
+
+  with_tool(() => {
+    expect run_command("--out out {options}", input: passage)
+      == CommandResult { stdout: "Saved {printed}\n" }
+    for name in ["01-sheet-1", "01-sheet-2", "01-key-1"] {
+      expect read_file("out/{name}.svg") is some(page) and page.contains(">Puzzle 1<")
+    }
+
+    expect read_file("out/sheet-1.svg") is none
+  })
+}
+
+test "without a count, there's one puzzle with no number" with scenarios {
+  with_tool(() => {
+    expect run_command("--out out --level easy --seed 2", input: fox) == CommandResult {
+      stdout: "Saved sheet-1.svg, sheet-2.svg, key-1.svg in out (easy · seed 2)\n",
+    }
+
+    expect read_file("out/sheet-1.svg") is some(page) and not page.contains("Puzzle 1")
+  })
+}
+
+test "a set starts from a seed that the program chose" with scenarios {
+  with_tool(() => {
+    printed = run_command("in -o a --count 2").stdout
+    seeds = printed.cut_text("seeds ").1 else panic("it prints the seeds")
+    expect run_command("in -o b --count 2 --seed {seeds.cut(' ').0}").exit_code == 0
+    expect read_file("a/02-sheet-1.svg") is some(page) and read_file("b/02-sheet-1.svg") == page
+  })
+}
+
+test "any other count is refused, with the range" with scenarios {
+  count = each("61", "0", "-1", "ten", "1.5", "''", "99999999999999999999", "-x", "")
+  with_tool(() => {
+    ran = run_command("{easy_one} --count {count}", input: fox)
+    expect ran.exit_code == 2 and ran.stdout == "" and ran.stderr.contains("from 1 to 60")
+    expect read_file("out/01-sheet-1.svg") is none
+  })
+}
+
+test "a set is refused as its seed is, even after some puzzles, and nothing is saved"
+    with scenarios {
+  (seed, passage) =
+    each((1, "la la di ".repeat(6) + "la la\n"), (0, "la la di ".repeat(7) + "la la g e c\n"))
+
+  with_tool(() => {
+    expect run_command("--out out --level medium --seed {seed} --count 5", input: passage)
+      == CommandResult {
+        exit_code: 1,
+        stderr: "scribes: the passage repeats itself too much for its mistakes to be told apart\n",
+      }
+
+    expect read_file("out/01-sheet-1.svg") is none
+  })
+}
+
+test "a set leaves a folder that has anything in it alone" with scenarios {
+  with_tool(() => {
+    write_file("out/notes.txt", "keep me\n")
+    ran = run_command("{easy_one} --count 2", input: fox)
+    expect ran.exit_code == 3 and ran.stdout == "" and ran.stderr.contains("new or empty")
+    expect read_file("out/notes.txt") == "keep me\n" and read_file("out/01-sheet-1.svg") is none
+  })
+}
+
+test "a kill, a power cut or a failing disk leaves all of a set or none" with scenarios {
+  with_tool(() => check_all_or_nothing("in -o a -l easy --seed 1 --count 2"))
+}

@@ -27,6 +27,9 @@ pub fn make(
   fail Refusal.too_repetitive
 }
 
+// Returns what the pages call the puzzle at this position.
+pub fn name(at: Size) -> Text { "Puzzle {at + 1}" }
+
 // Like a puzzle's label, with the first and the last seed.
 pub fn PuzzleSet.label(self) -> Text {
   (first, last) = (@puzzles[0], @puzzles[@puzzles.size - 1])

@@ -6,7 +6,7 @@ import ./scraps
 import ./stemma { original }
 import ./svg { Block, Paper, Style, content_width }
 
-pub fn pages(puzzle: Puzzle, title: Str, paper: Paper) -> List<Text> {
+pub fn pages(puzzle: Puzzle, title: Str, paper: Paper, header: Str = "") -> List<Text> {
   lines = scraps.break_lines(puzzle)
   opening = side_by_side([scraps.draw(puzzle, lines, original), instructions(puzzle)])
   var blocks: List<Block> = [
@@ -17,7 +17,7 @@ pub fn pages(puzzle: Puzzle, title: Str, paper: Paper) -> List<Text> {
   }
 
   blocks.append([table_to_fill(puzzle), room_to_draw(puzzle)])
-  svg.pages(blocks, "Sheet · {puzzle.label()}", paper)
+  svg.pages(blocks, "Sheet · {puzzle.label()}", paper, header)
 }
 
 fn side_by_side(pair: [Block]) -> Block {

@@ -178,8 +178,8 @@ pub fn roundel(x: Int, y: Int, letter: Char, is_dashed: Bool = false) -> Html {
 }
 
 // Fills pages with the blocks, and returns each page's SVG file. A block that's too tall for the
-// paper gets a taller page to itself.
-pub fn pages(blocks: [Block], footer: Str, paper: Paper) -> List<Text> {
+// paper gets a taller page to itself. A header goes in the top margin, and moves nothing else.
+pub fn pages(blocks: [Block], footer: Str, paper: Paper, header: Str = "") -> List<Text> {
   var groups = List<List<Block>>(), used = 0
   for block in blocks {
     if groups.is_empty() or not paper.holds(used + block.height) {
@@ -193,7 +193,7 @@ pub fn pages(blocks: [Block], footer: Str, paper: Paper) -> List<Text> {
 
   List.filled_by(
     groups.size,
-    at => page(stack(groups[at]), "{footer} · page {at + 1} of {groups.size}", paper),
+    at => page(stack(groups[at]), header, "{footer} · page {at + 1} of {groups.size}", paper),
   )
 }
 
@@ -201,7 +201,7 @@ fn Paper.holds(self, content_height: Int) -> Bool { F64(with_margins(content_hei
 fn with_margins(content_height: Int) -> Int { content_height + 2 * margin + footer_height }
 fn whole_units(length: F64) -> Int { length.round().to_int() else panic("a page is finite") }
 
-fn page(content: Block, footer: Str, paper: Paper) -> Text {
+fn page(content: Block, header: Str, footer: Str, paper: Paper) -> Text {
   width = paper.width
   height = if paper.holds(content.height) {
     paper.height
@@ -211,13 +211,22 @@ fn page(content: Block, footer: Str, paper: Paper) -> Text {
 
   middle = whole_units(width / 2.0)
   footer_style = Style { size: 12, color: faded_ink, anchor: :middle }
+  var margins = text(middle, whole_units(height) - margin + 4, footer, footer_style)
+  if not header.is_empty() {
+    // It's as low as the content allows, since a printer can't reach the paper's edge.
+    margins.add(text(middle + content_width / 2, margin - 6, header, Style {
+      size: 24,
+      anchor: :end,
+    }))
+  }
+
   document: Html = """
     <svg xmlns="http://www.w3.org/2000/svg" width="{width / 4.0}mm" height="{height / 4.0}mm"
       viewBox="0 0 {width} {height}"
       font-family="'Times New Roman', 'Liberation Serif', Times, serif">
     <rect width="{width}" height="{height}" fill="white"/>
     {moved(middle - content_width / 2, margin, content.shapes)}
-    {text(middle, whole_units(height) - margin + 4, footer, footer_style)}
+    {margins}
     </svg>
 
     """

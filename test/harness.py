@@ -11,17 +11,29 @@ import sys
 PAPERS = {"a4": (210, 297), "letter": (8.5 * 25.4, 11 * 25.4)}  # In millimeters.
 
 
-def make_pages(passage, level, seed, *options):
-    """Returns the SVG files of a puzzle's sheet, and those of its key, in order."""
+def make_files(passage, level, seed, *options):
+    """Returns what's in each file that a run saves, by its name."""
     command = [os.environ["PROGRAM"], "--out", "out", "--level", level, "--seed", str(seed)]
     subprocess.run([*command, *options], input=passage.encode(), stdout=subprocess.PIPE, check=True)
-    files = sorted(pathlib.Path("out").iterdir(), key=lambda file: (len(file.name), file.name))
-    sheet, key = (
-        [file.read_text(encoding="utf-8") for file in files if file.name.startswith(name)]
-        for name in ("sheet", "key")
-    )
+    files = {file.name: file.read_text(encoding="utf-8") for file in pathlib.Path("out").iterdir()}
     shutil.rmtree("out")
-    return sheet, key
+    return files
+
+
+def pages_of(files, name):
+    """Returns the pages from NAME-1.svg on, in order."""
+    count = sum(each.startswith(f"{name}-") for each in files)
+    return [files[f"{name}-{number}.svg"] for number in range(1, count + 1)]
+
+
+def make_pages(passage, level, seed, *options):
+    """Returns the SVG files of a puzzle's sheet, and those of its key, in order."""
+    files = make_files(passage, level, seed, *options)
+    return pages_of(files, "sheet"), pages_of(files, "key")
+
+
+def make_set(passage, level, seed, count, *options):
+    return make_files(passage, level, seed, "--count", str(count), *options)
 
 
 def skip_without_chromium():

@@ -9,11 +9,12 @@ import re
 import sys
 import xml.etree.ElementTree as xml
 
-from harness import PAPERS, make_pages
+from harness import PAPERS, make_pages, make_set
 from solve import GERMAN, LEVELS, PASSAGES, SVG
 
 UNITS_PER_MM = 4
 MARGIN = 10 * UNITS_PER_MM  # A printer may not reach any nearer to the edge.
+HEADER_MARGIN = 6 * UNITS_PER_MM  # The top margin is too narrow to leave a header more.
 FOX = "the quick brown fox jumps over a lazy dog and then runs home"
 
 
@@ -73,9 +74,9 @@ class Page:
     def __init__(self, root, natural_width=narrow_width):
         self.root = root
         _, _, self.width, self.height = numbers(self.root.get("viewBox"))
-        _, self.blocks, self.footer = self.root
+        _, self.blocks, self.footer, *self.headers = self.root
         self.boxes = {}  # Each shape's place on the page, in the order that they're painted.
-        for element in (self.blocks, self.footer):
+        for element in (self.blocks, self.footer, *self.headers):
             self.place(element, 0, 0, natural_width)
 
     def place(self, element, x, y, natural_width):
@@ -127,7 +128,7 @@ def covered_pieces(page):
     pieces += page.root.findall(f".//{SVG}g[{SVG}text='Mistake'][{SVG}line]")
     room_to_draw = f".//{SVG}g[{SVG}rect][{SVG}circle][{SVG}text='O']"
     pieces += page.root.findall(room_to_draw)
-    within = {part for piece in pieces for part in piece.iter()}
+    within = {part for piece in pieces + page.headers for part in piece.iter()}
     pieces += [text for text in page.root.iter(SVG + "text") if text not in within]
     printable = Box(MARGIN, MARGIN, page.width - MARGIN, page.height - MARGIN)
     for family in (pieces, [*page.blocks, page.footer]):
@@ -173,7 +174,16 @@ def wrong_size(page, paper):
         yield f"it's {width} by {height} mm"
 
 
+def misplaced_header(page):
+    """A puzzle's number is large, and in the top margin, above everything else."""
+    room = Box(MARGIN, HEADER_MARGIN, page.width - MARGIN, page.box(page.blocks).top)
+    for header in page.headers:
+        if not room.holds(page.box(header)) or int(header.get("font-size")) < 6 * UNITS_PER_MM:
+            yield f"{words_of(header)!r} is small or out of place, at {page.box(header)}"
+
+
 def problems(page, paper):
+    yield from misplaced_header(page)
     yield from covered_pieces(page)
     yield from misplaced_cards(page)
     yield from hidden_text(page)
@@ -192,9 +202,17 @@ def check(passage, level, seed):
     assert drawn["a4"] == drawn["letter"], f"--level {level} --seed {seed}: the papers differ"
 
 
+def check_set(passage, level, count):
+    for paper in PAPERS:
+        for name, svg in make_set(passage, level, 1, count, "--paper", paper).items():
+            for problem in problems(Page(xml.fromstring(svg)), paper):
+                sys.exit(f"--level {level} --count {count} --paper {paper}: {name}\n{problem}")
+
+
 def main():
     check(FOX, "easy", 1)
     for level in LEVELS:
+        check_set(PASSAGES[0], level, 6)
         for seed, passage in enumerate(PASSAGES * 3):
             check(passage, level, seed)
 

@@ -5,6 +5,7 @@ It follows the spec's words and shares nothing with the program. It reads each s
 possible way, and then tries every tree, with every set of mistakes that a lost copy could have.
 Whatever else the pages say about the puzzle has to agree with that answer too.
 """
+import collections
 import functools
 import glob
 import itertools
@@ -33,6 +34,8 @@ PASSAGES = [
     HEBREW,
     GERMAN,
 ]
+
+Solution = collections.namedtuple("Solution", "lines parents mistakes")
 
 
 @functools.cache
@@ -286,6 +289,7 @@ def check(passage, level, seed):
     check_evidence(survivors, parents, numbered)
     shutil.rmtree("out")
     pages.cache_clear()
+    return Solution(scraps["O"], parents, mistakes)
 
 
 def main():

@@ -129,7 +129,7 @@ fn listed(items: [Text]) -> Text {
 
 fn fill_grid(puzzle: Puzzle, mistakes: [Caption]) -> Block {
   heights = mistakes.map(caption => grid.row_height + caption.extra_height(row_style))
-  var filled = grid.ruled(puzzle, heights), top = grid.row_height
+  var filled = grid.of_mistakes(puzzle, heights), top = grid.row_height
   for row, caption in mistakes {
     filled.shapes.push(fill_row(puzzle, caption, top + grid.baseline))
     top += heights[row]
@@ -141,8 +141,8 @@ fn fill_grid(puzzle: Puzzle, mistakes: [Caption]) -> Block {
 fn fill_row(puzzle: Puzzle, caption: Caption, y: Int) -> Html {
   label_style = Style { size: 13, color: svg.faded_ink }
   var shapes: List<Html> = [
-    svg.text(grid.line_column_width / 2, y, "{caption.line}", row_style),
-    svg.text(grid.line_column_width + 10, y, caption.label(), label_style),
+    svg.text(grid.first_column_width / 2, y, "{caption.line}", row_style),
+    svg.text(grid.first_column_width + 10, y, caption.label(), label_style),
   ]
 
   shapes.append(caption.quote(270, y, row_style))

@@ -4,6 +4,7 @@ import file_trees
 import io
 import system
 import ./key
+import ./marking
 import ./puzzle { Level, Puzzle, Refusal }
 import ./puzzle_set { Count, PuzzleSet }
 import ./sheet
@@ -81,8 +82,9 @@ fn whole_set(set: PuzzleSet, title: Str, paper: Paper) -> Output {
     keys.append(numbered("{number}-key", key.pages(made, title, paper, header)))
   }
 
+  answers = numbered("answers", marking.pages(set, title, paper))
   summary = set.puzzles.size.with_noun("puzzle", "puzzles")
-  Output { summary, label: set.label(), files: sheets + keys }
+  Output { summary, label: set.label(), files: sheets + answers + keys }
 }
 
 fn make(text: Str, seed: Int, options: Options) -> Output {

@@ -191,6 +191,29 @@ test "a set prints its size, and its first and last seeds" with scenarios {
   })
 }
 
+// Returns the words of each text in each of a page's groups of this class.
+fn groups_in(path: Str, class: Str) -> List<List<Text>> {
+  page = read_file(path) else panic("it was saved")
+  page.split_text("<g class='{class}'>")
+    .list()[1..]
+    .map(rest => texts_in(rest.cut_text("</g>\n").0))
+}
+
+fn texts_in(group: Str) -> List<Text> {
+  group.split_text("</text>")
+    .filter_map(part => part.cut_last('>').1.map(words => "{words}"))
+    .filter(words => not words.is_blank())
+}
+
+test "a row of answers has its number, its seed and each copy's parent, with X's last"
+    with scenarios {
+  with_tool(() => {
+    expect run_command("--out out {one_tyger}", input: tyger).exit_code == 0
+    expect groups_in("out/answers-1.svg", "answer")
+      == [["1", "3", "F", "A", "X", "O", "D", "X", "O"]]
+  })
+}
+
 test "without a count, there's one puzzle with no number" with scenarios {
   with_tool(() => {
     expect run_command("--out out --level easy --seed 2", input: fox) == CommandResult {

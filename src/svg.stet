@@ -197,7 +197,10 @@ pub fn pages(blocks: [Block], footer: Str, paper: Paper, header: Str = "") -> Li
   )
 }
 
-fn Paper.holds(self, content_height: Int) -> Bool { F64(with_margins(content_height)) <= @height }
+// Returns the height of the tallest content that fits on the paper.
+pub fn Paper.room(self) -> Int { whole_units(@height.floor()) - with_margins(0) }
+
+fn Paper.holds(self, content_height: Int) -> Bool { content_height <= @room() }
 fn with_margins(content_height: Int) -> Int { content_height + 2 * margin + footer_height }
 fn whole_units(length: F64) -> Int { length.round().to_int() else panic("a page is finite") }
 

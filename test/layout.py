@@ -126,6 +126,7 @@ def covered_pieces(page):
     """Scraps, tables, cards, roundels and loose texts are apart, and so are the page's blocks."""
     pieces = page.groups("manuscript", "mistake", "node")
     pieces += page.root.findall(f".//{SVG}g[{SVG}text='Mistake'][{SVG}line]")
+    pieces += page.root.findall(f".//{SVG}g[{SVG}text='Seed'][{SVG}line]")
     room_to_draw = f".//{SVG}g[{SVG}rect][{SVG}circle][{SVG}text='O']"
     pieces += page.root.findall(room_to_draw)
     within = {part for piece in pieces + page.headers for part in piece.iter()}
@@ -211,6 +212,7 @@ def check_set(passage, level, count):
 
 def main():
     check(FOX, "easy", 1)
+    check_set(FOX, "easy", 40)
     for level in LEVELS:
         check_set(PASSAGES[0], level, 6)
         for seed, passage in enumerate(PASSAGES * 3):

@@ -1,11 +1,15 @@
 #!/usr/bin/env python3
 """Solves each sheet of a set, and checks all that the set's other pages say against that answer."""
+import itertools
 import re
+import xml.etree.ElementTree as xml
 
 import solve
 from harness import PAPERS, make_pages, make_set, pages_of
 from layout import FOX
-from solve import LEVELS, PASSAGES
+from solve import LEVELS, PASSAGES, SVG, texts
+
+TITLE = "Tom & <Jerry>"
 
 
 def without_header(page, number):
@@ -23,14 +27,56 @@ def check_puzzle(files, number, passage, level, *options):
     return seed, solve.check(passage, level, seed)
 
 
+def read_pages(files, name, label):
+    """Returns the pages of answers or hints, once their title and footers are checked."""
+    pages = [xml.fromstring(svg) for svg in pages_of(files, name)]
+    assert texts(pages[0])[1] == TITLE
+    for number, page in enumerate(pages, 1):
+        assert texts(page)[-1] == f"{name.title()} · {label} · page {number} of {len(pages)}"
+    return pages
+
+
+def read_table(page):
+    """Returns the text in each cell of a table, going by where its lines are drawn."""
+    [table] = page.iterfind(f".//{SVG}g[{SVG}text='Seed']")
+    rules = table.findall(SVG + "line")
+    columns, rows = (
+        list(itertools.pairwise(sorted({int(rule.get(end)) for rule in rules})))
+        for end in ("x2", "y2")
+    )
+    places = [(int(text.get("x")), int(text.get("y")), text.text) for text in table.iter(SVG + "text")]
+    return [
+        [
+            " ".join(words for x, y, words in places if left < x < right and top < y < bottom)
+            for left, right in columns
+        ]
+        for top, bottom in rows
+    ]
+
+
+def check_answers(pages, puzzles):
+    rows = []
+    for page in pages:
+        headings, *below = read_table(page)
+        assert headings[:2] == ["Puzzle", "Seed"] and headings[2:] == sorted(set(headings[2:]))
+        rows += [dict(zip(headings, row)) for row in below]
+    assert rows == [
+        {"Puzzle": str(number), "Seed": str(seed), **solution.parents}
+        for number, (seed, solution) in enumerate(puzzles.items(), 1)
+    ]
+
+
 def check(passage, level, seed, count, paper):
-    options = ["--paper", paper, "--title", "Tom & <Jerry>"]
+    options = ["--paper", paper, "--title", TITLE]
     files = make_set(passage, level, seed, count, *options)
     puzzles = dict(
         check_puzzle(files, number, passage, level, *options) for number in range(1, count + 1)
     )
     answers = {frozenset(solution.parents.items()) for solution in puzzles.values()}
     assert len(answers) == count, "two puzzles have the same answer"
+
+    seeds = f"seeds {seed} to {list(puzzles)[-1]}" if count > 1 else f"seed {seed}"
+    check_answers(read_pages(files, "answers", f"{level} · {seeds}"), puzzles)
 
 
 def main():

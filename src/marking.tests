@@ -1,0 +1,10 @@
+import ./puzzle_set as sets
+
+const fox = "the quick brown fox jumps over a lazy dog and then runs home"
+
+test "a class of thirty takes one page, and the largest set two, on either paper" {
+  (count, page_count) = each((30, 1), (60, 2))
+  drawn = pages(sets.make(fox, :easy, 1, count), "Foxes", each(Paper.all))
+  expect drawn.size == page_count and drawn.join("").count("class='answer'") == count
+  expect drawn.all(page => page.contains(">Foxes<") and page.contains(">Seed<"))
+}

@@ -3,6 +3,7 @@ import cli
 import file_trees
 import io
 import system
+import ./hints
 import ./key
 import ./marking
 import ./puzzle { Level, Puzzle, Refusal }
@@ -83,8 +84,9 @@ fn whole_set(set: PuzzleSet, title: Str, paper: Paper) -> Output {
   }
 
   answers = numbered("answers", marking.pages(set, title, paper))
+  slips = numbered("hints", hints.pages(set, title, paper))
   summary = set.puzzles.size.with_noun("puzzle", "puzzles")
-  Output { summary, label: set.label(), files: sheets + answers + keys }
+  Output { summary, label: set.label(), files: sheets + answers + slips + keys }
 }
 
 fn make(text: Str, seed: Int, options: Options) -> Output {

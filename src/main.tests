@@ -214,6 +214,21 @@ test "a row of answers has its number, its seed and each copy's parent, with X's
   })
 }
 
+test "the hints give the lines' mistakes, the scraps' mistakes and one branch" with scenarios {
+  with_tool(() => {
+    expect run_command("--out out {one_tyger}", input: tyger).exit_code == 0
+    expect groups_in("out/hints-1.svg", "slip").map(slip => slip.join(" | ")) == [
+      "Puzzle 1 · Hint 1 | Across all the scraps, these lines have this many different mistakes: | "
+        + "Line 1: 1 mistake | Line 2: 2 mistakes | Line 3: 2 mistakes | Line 4: 2 mistakes | "
+        + "Line 5: 1 mistake | Line 6: 2 mistakes",
+      "Puzzle 1 · Hint 2 | Each scrap has this many mistakes, counting any that it inherited: | "
+        + "Scrap A: 5 mistakes | Scrap B: 6 mistakes | Scrap C: 4 mistakes | Scrap D: 1 mistake | "
+        + "Scrap E: 2 mistakes | Scrap F: 4 mistakes",
+      "Puzzle 1 · Hint 3 | Scrap A was copied from F.",
+    ]
+  })
+}
+
 test "without a count, there's one puzzle with no number" with scenarios {
   with_tool(() => {
     expect run_command("--out out --level easy --seed 2", input: fox) == CommandResult {

@@ -9,7 +9,7 @@ import re
 import sys
 import xml.etree.ElementTree as xml
 
-from harness import PAPERS, make_pages, make_set
+from harness import PAPERS, make_pages, make_set, pages_of
 from solve import GERMAN, LEVELS, PASSAGES, SVG
 
 UNITS_PER_MM = 4
@@ -183,7 +183,24 @@ def misplaced_header(page):
             yield f"{words_of(header)!r} is small or out of place, at {page.box(header)}"
 
 
+def uncut_slips(page):
+    """Dashed lines go all around a slip, with no other words inside them."""
+    cuts = [page.box(line) for line in page.root.iterfind(f".//{SVG}line[@stroke-dasharray]")]
+    for slip in page.groups("slip"):
+        box = page.box(slip)
+        across = [cut.top for cut in cuts if cut.left < box.left and box.right < cut.right]
+        down = [cut.left for cut in cuts if cut.top < box.top and box.bottom < cut.bottom]
+        piece = Box(
+            max(x for x in down if x < box.left), max(y for y in across if y < box.top),
+            min(x for x in down if x > box.right), min(y for y in across if y > box.bottom),
+        )
+        inside = [text for text in page.root.iter(SVG + "text") if piece.meets(page.box(text))]
+        if inside != list(slip.iter(SVG + "text")):
+            yield f"{words_of(slip)!r} can't be cut out by itself"
+
+
 def problems(page, paper):
+    yield from uncut_slips(page)
     yield from misplaced_header(page)
     yield from covered_pieces(page)
     yield from misplaced_cards(page)
@@ -205,9 +222,18 @@ def check(passage, level, seed):
 
 def check_set(passage, level, count):
     for paper in PAPERS:
-        for name, svg in make_set(passage, level, 1, count, "--paper", paper).items():
-            for problem in problems(Page(xml.fromstring(svg)), paper):
-                sys.exit(f"--level {level} --count {count} --paper {paper}: {name}\n{problem}")
+        command = f"--level {level} --count {count} --paper {paper}"
+        files = make_set(passage, level, 1, count, "--paper", paper)
+        pages = {name: Page(xml.fromstring(svg)) for name, svg in files.items()}
+        for name, page in pages.items():
+            for problem in problems(page, paper):
+                sys.exit(f"{command}: {name}\n{problem}")
+
+        # Blocks are 4 mm apart, and end at least 16 mm above the paper's edge.
+        for page, following in itertools.pairwise(pages_of(pages, "hints")):
+            left_over = page.height - page.box(page.blocks).bottom - (4 + 16) * UNITS_PER_MM
+            next_slips = following.box(following.blocks[0])
+            assert left_over < next_slips.bottom - next_slips.top, f"{command}: more hints would fit"
 
 
 def main():

@@ -1,5 +1,6 @@
 #!/usr/bin/env python3
 """Solves each sheet of a set, and checks all that the set's other pages say against that answer."""
+import collections
 import itertools
 import re
 import xml.etree.ElementTree as xml
@@ -66,6 +67,39 @@ def check_answers(pages, puzzles):
     ]
 
 
+def expected_slips(number, solution):
+    """Returns all the words on each of a puzzle's slips."""
+    def listed(noun, counts):
+        return [f"{noun} {name}: {count} mistake{'s' * (count > 1)}" for name, count in sorted(counts)]
+
+    line_numbers = [row for row, line in enumerate(solution.lines, 1) for _ in line.split()]
+    different = set().union(*solution.mistakes.values())
+    by_line = collections.Counter(line_numbers[at] for at, _ in different)
+    scraps = sorted(set(solution.parents) - {"X"})
+    first = next(scrap for scrap in scraps if solution.parents[scrap] != "X")
+    parent = solution.parents[first].replace("O", "O, the original")
+    hints = [
+        ["Across all the scraps, these lines have this many different mistakes:"]
+        + listed("Line", by_line.items()),
+        ["Each scrap has this many mistakes, counting any that it inherited:"]
+        + listed("Scrap", [(scrap, len(solution.mistakes[scrap])) for scrap in scraps]),
+        [f"Scrap {first} was copied from {parent}."],
+    ]
+    return [[f"Puzzle {number} · Hint {at}", *words] for at, words in enumerate(hints, 1)]
+
+
+def check_hints(pages, puzzles):
+    slips = []
+    for page in pages:
+        slips += map(texts, page.iterfind(f".//{SVG}g[@class='slip']"))
+        assert len(slips) % 3 == 0, "a puzzle's slips are on one page"
+    assert slips == [
+        slip
+        for number, solution in enumerate(puzzles.values(), 1)
+        for slip in expected_slips(number, solution)
+    ]
+
+
 def check(passage, level, seed, count, paper):
     options = ["--paper", paper, "--title", TITLE]
     files = make_set(passage, level, seed, count, *options)
@@ -77,6 +111,7 @@ def check(passage, level, seed, count, paper):
 
     seeds = f"seeds {seed} to {list(puzzles)[-1]}" if count > 1 else f"seed {seed}"
     check_answers(read_pages(files, "answers", f"{level} · {seeds}"), puzzles)
+    check_hints(read_pages(files, "hints", f"{level} · {seeds}"), puzzles)
 
 
 def main():

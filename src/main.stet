@@ -3,6 +3,7 @@ import cli
 import file_trees
 import io
 import system
+import ./booklet
 import ./hints
 import ./key
 import ./marking
@@ -69,6 +70,14 @@ fn numbered(name: Str, svgs: [Text]) -> List<File> {
   List.filled_by(svgs.size, at => File { name: "{name}-{at + 1}.svg", contents: svgs[at] })
 }
 
+fn bound(reader: Str, pages: [File], paper: Paper) -> File {
+  title = "Who Copied Whose Manuscript: For the {reader}"
+  File {
+    name: "{reader}.html",
+    contents: booklet.bind(title, pages.map(page => page.contents[..]), paper),
+  }
+}
+
 fn one_puzzle(made: Puzzle, title: Str, paper: Paper) -> Output {
   files = numbered("sheet", sheet.pages(made, title, paper))
     + numbered("key", key.pages(made, title, paper))
@@ -85,8 +94,14 @@ fn whole_set(set: PuzzleSet, title: Str, paper: Paper) -> Output {
 
   answers = numbered("answers", marking.pages(set, title, paper))
   slips = numbered("hints", hints.pages(set, title, paper))
+  for_librarian = answers + slips + keys
+  booklets: List<File> = [
+    bound("visitors", sheets, paper),
+    bound("librarian", for_librarian, paper),
+  ]
+
   summary = set.puzzles.size.with_noun("puzzle", "puzzles")
-  Output { summary, label: set.label(), files: sheets + answers + slips + keys }
+  Output { summary, label: set.label(), files: sheets + for_librarian + booklets }
 }
 
 fn make(text: Str, seed: Int, options: Options) -> Output {

@@ -229,6 +229,20 @@ test "the hints give the lines' mistakes, the scraps' mistakes and one branch" w
   })
 }
 
+test "the sheets are bound for the visitors, and all the rest for the librarian" with scenarios {
+  with_tool(() => {
+    expect run_command("{easy_one} --count 2", input: fox).exit_code == 0
+    for (reader, names) in [
+      ("visitors", "01-sheet-1 01-sheet-2 02-sheet-1 02-sheet-2"),
+      ("librarian", "answers-1 hints-1 01-key-1 02-key-1"),
+    ] {
+      pages = names.words().map(name => read_file("out/{name}.svg") else panic("it was saved"))
+      file = read_file("out/{reader}.html") else panic("it was saved")
+      expect file.cut_text("</style>\n").1 == pages.join("")
+    }
+  })
+}
+
 test "without a count, there's one puzzle with no number" with scenarios {
   with_tool(() => {
     expect run_command("--out out --level easy --seed 2", input: fox) == CommandResult {

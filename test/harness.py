@@ -36,18 +36,28 @@ def make_set(passage, level, seed, count, *options):
     return make_files(passage, level, seed, "--count", str(count), *options)
 
 
+def booklets_of(files, count):
+    """Returns a set's file for visitors and its file for the librarian, with each one's pages."""
+    sheets, keys = (
+        [page for number in range(1, count + 1) for page in pages_of(files, f"{number:02}-{name}")]
+        for name in ("sheet", "key")
+    )
+    for_librarian = pages_of(files, "answers") + pages_of(files, "hints") + keys
+    return (files["visitors.html"], sheets), (files["librarian.html"], for_librarian)
+
+
 def skip_without_chromium():
     if not shutil.which("chromium"):
         pathlib.Path(os.environ["SKIP_FILE"]).write_text("Chromium isn't installed")
         sys.exit()
 
 
-def chromium(name, contents, action):
+def chromium(name, contents, *actions):
     """Has Chromium open a file with this name and these contents, and returns what it prints."""
     pathlib.Path(name).write_text(contents, encoding="utf-8")
 
     # Chromium's sandbox doesn't start for root, and it's given only our own pages.
-    flags = ["--headless", "--no-sandbox", "--user-data-dir=profile", action]
+    flags = ["--headless", "--no-sandbox", "--user-data-dir=profile", *actions]
     ran = subprocess.run(["chromium", *flags, name], capture_output=True, timeout=240)
     assert ran.returncode == 0, ran.stderr
     return ran.stdout.decode()

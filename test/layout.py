@@ -224,7 +224,7 @@ def check_set(passage, level, count):
     for paper in PAPERS:
         command = f"--level {level} --count {count} --paper {paper}"
         files = make_set(passage, level, 1, count, "--paper", paper)
-        pages = {name: Page(xml.fromstring(svg)) for name, svg in files.items()}
+        pages = {name: Page(xml.fromstring(files[name])) for name in files if name.endswith(".svg")}
         for name, page in pages.items():
             for problem in problems(page, paper):
                 sys.exit(f"{command}: {name}\n{problem}")

@@ -47,3 +47,9 @@ expect_text out usage
 seq 10000 > long
 expect_exit 0 "$PROGRAM" long --out large --level expert --seed 1
 expect_text large/sheet-1.svg '10000</text>'
+
+# The largest set, of a passage that's still far too long.
+seq 2000 > long
+expect_exit 0 "$PROGRAM" long --out class --level expert --seed 1 --count 60
+expect_text class/60-sheet-1.svg '2000</text>'
+expect_text class/librarian.html 'Puzzle 60 · Hint 3'

@@ -6,7 +6,7 @@ import re
 import xml.etree.ElementTree as xml
 
 import solve
-from harness import PAPERS, make_pages, make_set, pages_of
+from harness import PAPERS, booklets_of, make_pages, make_set, pages_of
 from layout import FOX
 from solve import LEVELS, PASSAGES, SVG, texts
 
@@ -100,6 +100,19 @@ def check_hints(pages, puzzles):
     ]
 
 
+frames = {}  # What each HTML file has besides its pages.
+
+
+def check_booklets(files, count, paper):
+    """Each has its pages as they are, and the rest is the same for any set, so it tells nothing."""
+    booklets = booklets_of(files, count)
+    for reader, (booklet, pages) in enumerate(booklets):
+        frame, found, rest = booklet.partition("".join(pages))
+        assert found and not rest and frames.setdefault((reader, paper), frame) == frame
+        assert not re.search(r"<svg|<script|src=|href=|url\(|@import", frame)
+    assert len(files) == sum(1 + len(pages) for _, pages in booklets), "there are no other files"
+
+
 def check(passage, level, seed, count, paper):
     options = ["--paper", paper, "--title", TITLE]
     files = make_set(passage, level, seed, count, *options)
@@ -112,6 +125,7 @@ def check(passage, level, seed, count, paper):
     seeds = f"seeds {seed} to {list(puzzles)[-1]}" if count > 1 else f"seed {seed}"
     check_answers(read_pages(files, "answers", f"{level} · {seeds}"), puzzles)
     check_hints(read_pages(files, "hints", f"{level} · {seeds}"), puzzles)
+    check_booklets(files, count, paper)
 
 
 def main():

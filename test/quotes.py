@@ -11,7 +11,7 @@ import xml.etree.ElementTree as xml
 
 import layout
 from browser import ARABIC, DIGITS, HEBREW, LATIN, direction_of
-from harness import PAPERS, make_pages, measure, skip_without_chromium
+from harness import PAPERS, make_pages, make_set, measure, skip_without_chromium
 from solve import GERMAN, LEVELS, SVG
 
 # For each text of each page, this gives where its words are drawn, and its natural width.
@@ -76,6 +76,13 @@ def main():
         command = f"--level {level} --seed {seed} --paper {paper}: {passage}"
         sheet, key = make_pages(passage, level, seed, "--paper", paper)
         cases += [(svg, paper, direction_of(passage.split()), command) for svg in sheet + key]
+
+    # These sets have the longest seeds, and the highest numbers of puzzles and of lines.
+    for paper, count, words in [("a4", 60, 60), ("letter", 2, 1000)]:
+        passage = " ".join(f"w{number}" for number in range(words))
+        files = make_set(passage, "expert", -(2**63), count, "--paper", paper)
+        names = [name for name in files if name.startswith(("answers", "hints", "60-"))]
+        cases += [(files[name], paper, "ltr", f"--count {count}: {name}") for name in names]
 
     drawn = measure([svg for svg, *_ in cases], MEASURE)
     failures = [

@@ -4,7 +4,7 @@ import random
 import sys
 
 from browser import ARABIC, DIGITS, HEBREW, LATIN, all_alphabets, direction_of, spell
-from harness import PAPERS, make_pages, measure, skip_without_chromium
+from harness import PAPERS, make_pages, make_set, measure, pages_of, skip_without_chromium
 
 # For each page, this gives how far its title is off center, and where its last character is.
 MEASURE = r"""
@@ -35,7 +35,9 @@ def main():
         own = rng.choice([LATIN, HEBREW])
         passage = " ".join(spell(number, own) for number in range(10, 20))
         options = ["--title", title, "--paper", rng.choice(list(PAPERS))]
-        for first, *_ in make_pages(passage, "easy", 1, *options):
+        files = make_set(passage, "easy", 1, 1, *options)
+        for_set = [pages_of(files, name) for name in ("answers", "hints")]
+        for first, *_ in [*make_pages(passage, "easy", 1, *options), *for_set]:
             cases.append((title, "left" if direction_of(words) == "rtl" else "right"))
             pages.append(first)
 

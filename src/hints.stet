@@ -1,7 +1,7 @@
 // The slips for a visitor who's stuck. Each puzzle has three, and none mentions the lost copy.
 import markup
 import ./captions
-import ./puzzle { Puzzle, lost_letter, original_letter }
+import ./puzzle { Puzzle, lost_letter, original_letter, was_copied_from }
 import ./puzzle_set { PuzzleSet }
 import ./svg { Block, Paper, Style, content_width }
 
@@ -54,6 +54,15 @@ fn one_branch(puzzle: Puzzle) -> Hint {
 
 // Returns the letters of a scrap and its parent.
 fn first_branch_without_lost_copy(puzzle: Puzzle) -> (Char, Char) {
+  claim was_copied_from(puzzle, result.0, result.1) and result.0 != 'X' and result.1 != 'X'
+  claim every earlier: Char {
+    every parent: Char {
+      if earlier < result.0 and earlier != 'X' and was_copied_from(puzzle, earlier, parent) {
+        parent == 'X'
+      }
+    }
+  }
+
   for at in puzzle.survivors() {
     parent = puzzle.letters[puzzle.tree.manuscripts[at].parent]
     if parent != lost_letter { return (puzzle.letters[at], parent) }

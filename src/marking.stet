@@ -24,7 +24,7 @@ pub fn pages(set: PuzzleSet, title: Str, paper: Paper) -> List<Text> {
 }
 
 fn draw_table(puzzles: [Puzzle], first_number: Int) -> Block {
-  copies = puzzles[0].answer().keys()
+  copies = puzzles[0].answer().keys().sorted()  // That puts X last.
   var drawn = grid.ruled("Puzzle", "Seed", copies, List.filled(puzzles.size, grid.row_height))
   for row, puzzle in puzzles {
     y = (row + 1) * grid.row_height + grid.baseline

@@ -189,15 +189,34 @@ pub fn Puzzle.survivors(self) -> List<Size> {
   survivors.sorted_by(at => @letters[at])
 }
 
-// Returns the letter of each copy's parent, by the copy's own. They're in the order of the
-// alphabet, so a lost copy is last.
+// Returns the letter of each copy's parent, by the copy's own.
 pub fn Puzzle.answer(self) -> Map<Char, Char> {
+  claim every letter: Char {
+    every parent: Char {
+      (result.get(letter) == parent) == was_copied_from(self, letter, parent)
+    }
+  }
+
   var parents = Map<Char, Char>()
-  for at in List.filled_by(@level.copies, at => at + 1).sorted_by(at => @letters[at]) {
+  for at in 1..@letters.size {
+    invariant every done in 1..at {
+      parents.get(@letters[done]) == @letters[@tree.manuscripts[done].parent]
+    }
+
+    invariant every letter, _ in parents {
+      any done in 1..at { @letters[done] == letter }
+    }
+
     parents[@letters[at]] = @letters[@tree.manuscripts[at].parent]
   }
 
   parents
+}
+
+pub spec fn was_copied_from(puzzle: Puzzle, letter: Char, parent: Char) -> Bool {
+  any at in 1..puzzle.tree.manuscripts.size {
+    puzzle.letters[at] == letter and puzzle.letters[puzzle.tree.manuscripts[at].parent] == parent
+  }
 }
 
 // This is printed on every page, so that a key can be matched to its sheet.

@@ -24,6 +24,21 @@ The passage is UTF-8 text, and 40 to 70 words work best. One that repeats its wo
 
 The exit code is 1 if the passage is too short or too repetitive, 2 for a wrong option or unreadable input, and 3 if the pages couldn't be saved.
 
+## A set for a class
+
+    tmp/main passages/alice.txt --out tmp/class --level easy --count 30
+
+`--count`, from 1 to 60, makes that many puzzles, and no two have the same answer. Puzzle 1 has the given or drawn seed. Each next seed is tried in turn, with 0 after the largest, and is skipped if its answer is already in the set. The set is refused if any seed that's tried is, or as too repetitive if 1,000 seeds don't fill it.
+
+Open these two in a browser, and print each once:
+- `visitors.html` has every sheet, in order.
+- `librarian.html` has the answers, then the hints, then every key.
+
+Each page takes one sheet of paper. One that's taller than the paper is shrunk to fit, so a passage of many hundreds of words prints small. The same pages are there in SVG:
+- `01-sheet-1.svg`, `01-key-1.svg` and on are what each puzzle's seed makes alone, with "Puzzle 1" in the top margin.
+- `answers-1.svg` and on have a row for each puzzle, with its seed and each copy's parent.
+- `hints-1.svg` and on have three slips to cut out for each puzzle. Hint 1 counts the different mistakes in each line, and hint 2 those in each scrap. Hint 3 says what one scrap was copied from. It's the first in the alphabet that wasn't copied from X.
+
 ## Lookalike letters
 
 A swap of Cyrillic "сор" and Latin "cop" wouldn't show, so they count as the same word, and no mistake falls on either if they're within two words. Words still print as typed. In a passage that mixes these scripts, the letters in each column count as one, and so do their forms with the same accent:
@@ -43,6 +58,11 @@ Other lookalikes aren't known. No two letters of one script count as the same, s
 - **The mistakes** (src/scribe.stet, src/placement.stet and src/stemma.stet). Each has its full effect on its own words, and changes no others. None falls on a word that appears again within two words. The list that the sheet counts and the key numbers has each one once, in the order of the passage.
 - **The lines** (src/scraps.stet). They hold each word of the passage once, in order, and never split a swap.
 
+**Proved** of every set:
+- **No two puzzles have the same answer** (src/puzzle_set.stet). For any two, some letter has a different parent. The set has as many puzzles as were asked for, and starts with the given seed.
+- **Each puzzle is the one that its seed makes alone** (src/puzzle_set.stet). That's about the tree, the mistakes and the letters. Drawing them alike is only tested.
+- **The parents that are looked up for the answers and for hint 3 are the tree's** (src/puzzle.stet and src/hints.stet). The hint's scrap is the first that wasn't copied from X. Putting them in the right row or on the right slip is only tested, and so is that there's always such a scrap.
+
 **Checked on every run,** with a proof that the checks are enough, and that no puzzle gets past them without keeping these rules (src/stemma.stet, src/readings.stet and src/puzzle.stet):
 1. A copy has all its parent's mistakes, and at least one more.
 2. No mistake arises twice, and any two have a word between them, even on different branches.
@@ -53,11 +73,13 @@ Other lookalikes aren't known. No two letters of one script count as the same, s
 
 **Only tested:**
 - The pages. test/solve.py reads the SVG files of 280 puzzles, solves each sheet by trying every tree, and expects just one answer. It compares that with each scrap's lines, the sheet's counts and blank table, the key's tree, cards and table, and "How we know that X existed".
-- Where things are drawn. test/layout.py works that out from the SVG files, at every level and on both papers. Each card has to sit on its own branch and no other. No scrap, instruction, table, card, roundel or footer may cover another or leave its page, and nothing may cross a text. The two papers have to show the same things.
+- A set's pages. test/sets.py solves every sheet of 28 sets, and compares the answers' rows and all the words on the slips with that. A sheet or a key has to be the single run's, byte for byte, but for its number. An HTML file has to hold just its own pages, after an opening that's the same for every set on that paper.
+- That a set tries its seeds in order, skips only those whose answers it has, and is refused when it should be.
+- Where things are drawn. test/layout.py works that out from the SVG files, at every level and on both papers. Each card has to sit on its own branch and no other. No scrap, instruction, table, card, roundel or footer may cover another or leave its page, and nothing may cross a text. The two papers have to show the same things. In a set, each slip has to have dashed lines all around it, and each page of hints has to be full.
 - How a browser draws the scraps. test/browser.py has Chromium draw over 400 sheets, in many scripts, in mixed directions and with invisible direction marks. Each line has to stay on its scrap, and show just its own mistakes.
 - How a browser draws the title. test/titles.py expects it to be centered, with its last mark at the end that its own words call for.
 - How a browser draws the key's quotations. test/quotes.py gives it words of all lengths in many scripts. A line of several words has to keep three quarters of its natural width, and read in the passage's direction. It also repeats layout.py's checks with the texts' real widths.
-- That a page prints on one sheet. test/printer.py has Chromium print a puzzle of each level on each paper.
+- That a page prints on one sheet. test/printer.py has Chromium print a puzzle of each level on each paper. test/booklets.py has it print the HTML files, and expects each page whole on its own sheet, even a tall one. It also expects every page there to be parsed as its SVG file is, and the first to be drawn the same.
 - That nothing on a sheet but the texts shows who copied whom. Sheets for different trees, with as many lines, are the same once their texts are taken out. The line breaks follow from the texts, and the letters are shuffled.
 - That a long enough passage gets a puzzle with the right number of mistakes, and that one that's too short or too repetitive is refused.
 - That saving doesn't overwrite or mix pages, and leaves all of them or none after a kill, a power cut or a failing disk.

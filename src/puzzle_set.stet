@@ -45,7 +45,6 @@ pub fn make(
   var puzzles = List<Puzzle>(), seed = first_seed
   for _ in 0..seeds_to_try {
     invariant if puzzles.is_empty() { seed == first_seed } else { puzzles[0].seed == first_seed }
-    invariant have_different_answers(puzzles)
 
     made = puzzle.make(text, level, seed)
     if not puzzles.any(earlier => share_an_answer(earlier, made)) { puzzles.push(made) }

@@ -40,7 +40,7 @@ None.
 - A line of a quotation on the key keeps at least three quarters of its natural width, unless it has just one word. A long quotation takes more lines, on a taller card or row, but the rows of the sheet's blank table stay alike.
 - The key's tree starts on its second page if it doesn't fit below the heading.
 - The 1,000 seeds that a set may try include its first. A negative seed counts up to 0 and on.
-- A set's page has its puzzle's number at the top right, in 17-point type. The margin is only 12 mm, so that comes within 6 mm of the paper's edge, where all else keeps 10 mm away.
+- A set's page has its puzzle's number at the top right, in 17-point type. The margin is only 12 mm, so that's about 6 mm from the paper's edge, where all else keeps 10 mm away.
 - Every page of answers repeats the title as well as the columns' headings. The hints have the title on their first page, outside the slips. Both have the level and the set's first and last seeds at the foot.
 - A slip has only its puzzle's number, its own number and its hint. None mentions X, and hint 3 doesn't say how its scrap was chosen, since that would tell which were copied from X.
-- The HTML files shrink a tall page only in print, and keep its proportions. On the screen it has its full size.
+- The HTML files shrink a tall page only in print, and keep its proportions, so its puzzle's number is smaller too, and nearer the edge. On the screen the page has its full size.

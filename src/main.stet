@@ -135,7 +135,7 @@ fn run(options: Options) {
 
 // Left to itself, cli wouldn't name the range for a count such as "ten".
 fn with_count_range(take e: cli.Error) -> cli.Error {
-  if e.name != "--count" or e.reason is :repeated { return e }
+  if e.name != "--count" { return e }
   cli.invalid("scribes", "--count has to be a whole number from 1 to 60")
 }
 

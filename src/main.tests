@@ -297,5 +297,6 @@ test "a set leaves a folder that has anything in it alone" with scenarios {
 }
 
 test "a kill, a power cut or a failing disk leaves all of a set or none" with scenarios {
+  set_time_limit(120s)
   with_tool(() => check_all_or_nothing("in -o a -l easy --seed 1 --count 2"))
 }

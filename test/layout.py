@@ -232,8 +232,8 @@ def check_set(passage, level, count):
         # Blocks are 4 mm apart, and end at least 16 mm above the paper's edge.
         for page, following in itertools.pairwise(pages_of(pages, "hints")):
             left_over = page.height - page.box(page.blocks).bottom - (4 + 16) * UNITS_PER_MM
-            next_slips = following.box(following.blocks[0])
-            assert left_over < next_slips.bottom - next_slips.top, f"{command}: more hints would fit"
+            slips = following.box(following.blocks[0])
+            assert left_over < slips.bottom - slips.top, f"{command}: more hints would fit"
 
 
 def main():

@@ -45,7 +45,9 @@ def read_table(page):
         list(itertools.pairwise(sorted({int(rule.get(end)) for rule in rules})))
         for end in ("x2", "y2")
     )
-    places = [(int(text.get("x")), int(text.get("y")), text.text) for text in table.iter(SVG + "text")]
+    places = [
+        (int(text.get("x")), int(text.get("y")), text.text) for text in table.iter(SVG + "text")
+    ]
     return [
         [
             " ".join(words for x, y, words in places if left < x < right and top < y < bottom)
@@ -70,7 +72,7 @@ def check_answers(pages, puzzles):
 def expected_slips(number, solution):
     """Returns all the words on each of a puzzle's slips."""
     def listed(noun, counts):
-        return [f"{noun} {name}: {count} mistake{'s' * (count > 1)}" for name, count in sorted(counts)]
+        return [f"{noun} {name}: {n} mistake{'s' * (n > 1)}" for name, n in sorted(counts)]
 
     line_numbers = [row for row, line in enumerate(solution.lines, 1) for _ in line.split()]
     different = set().union(*solution.mistakes.values())

@@ -11,12 +11,15 @@ None.
 5. A copy is withheld only if at least two separate branches prove that it existed.
 6. The key is the answer to the sheet that it's saved with, and has each mistake on the branch where it was made.
 7. Nothing on the sheet but the texts shows who copied whom.
-8. The same passage, level and seed make the same puzzle on either paper, with the same line breaks. The table of lookalikes never changes the puzzle for a passage in one script.
+8. The same passage, level, seed and choice of prose or verse make the same puzzle on either paper, with the same line breaks. The table of lookalikes never changes the puzzle for a passage in one script.
 9. Nothing on a page hides any of its text, and each mistake is drawn on its own branch and no other.
 10. No mistake falls on a word whose lookalike, by the table in README.md, is within two words of it.
 11. No two puzzles in a set have the same answer. Two answers are the same if every letter, X too, has the same parent in both.
 12. Each puzzle in a set is the one that its seed makes alone, and every key, row and hint is true of the sheet with its number.
 13. Nothing in the visitors' file but the texts shows who copied whom, even in its source.
+14. With `--verse`, the original has just the typed lines and stanzas, in order, and each line of a scrap is a copy of the original's line with that number.
+15. Every line number on a key or a hint is true of its sheet.
+16. A passage is too short for verse just when it's too short for prose.
 
 ## Other rules
 - The sheet shows the original. Without it nobody could tell which of two word orders is the mistake, and several trees would fit.
@@ -26,7 +29,11 @@ None.
 - A page is taller than its paper only if it holds a single piece that wouldn't fit: a row of scraps, the tree, a table, or the sheet's heading with the original and the instructions.
 - The sheet says how many different mistakes there are, and whether a copy is lost. The original is O, and a lost copy is X.
 - Words are split at whitespace, so a language that's written without spaces needs them put in.
-- The passage's own line breaks aren't kept. Every copy breaks its lines where the original on the sheet does, which is where some copy, even the lost one, has no room for more.
+- Without `--verse`, the passage's own line breaks aren't kept. Every copy breaks its lines where the original on the sheet does, which is where some copy, even the lost one, has no room for more. A line of verse runs on by the same rule, so one that fits the original may still run on.
+- What runs on is indented by 6 mm, and has that much less room. A mistake in it counts for the line that it continues.
+- In verse, no swap crosses the end of a typed line. The other rules about nearby words still reach across it, and so does a quotation on the key.
+- A scribe may drop the only word of a line, or of what runs on. Its place stays empty on that scrap, and a line keeps its number.
+- A typed line that has only invisible characters has no words, so it's blank.
 - The dotted and the dotless i count as one letter.
 - Capitals and punctuation travel with their word. Scribes keep off punctuated words where they can.
 - No mistake falls on a lone dash or symbol, or on a word that appears again within two words, whatever its capitals and punctuation. A passage that has those needs more than the fewest words.

@@ -2,29 +2,55 @@
 import unicode
 
 pub data Word {
-  text: Text,  // As it was entered, with its capitals and punctuation.
-  id: Int,     // Words that a reader would call the same, such as "The" and "the,", share an id.
+  text: Text,   // As it was entered, with its capitals and punctuation.
+  id: Int,      // Words that a reader would call the same, such as "The" and "the,", share an id.
+  line: Int,    // The line that it was typed on, from 1. Blank lines aren't counted.
+  stanza: Int,  // From 1. Any run of blank lines parts two stanzas.
 }
 
-// Splits `text` at whitespace. What can't be seen, such as a byte-order mark, isn't a word.
+// Splits `text` at whitespace.
 pub fn split(text: Str) -> List<Word> {
   // The proofs about a puzzle compare ids, so they'd miss a twin that had an id of its own.
   claim every a in result {
     every b in result { a.text != b.text or a.id == b.id }
   }
 
-  plain = without_direction_spans(text.trim_prefix("\u{feff}"))
-  is_mixed = mixes_alphabets(plain)
-  var ids = Map<Text, Int>(), words = List<Word>()
-  for word in unicode.words(plain) {
+  is_mixed = mixes_alphabets(text)
+  var ids = Map<Text, Int>(), words = List<Word>(), line = 0, stanza = 0, is_in_stanza = false
+  for typed in typed_lines(text.trim_prefix("\u{feff}")) {
     invariant every earlier in words { ids.get(spelling(earlier.text, is_mixed)) == earlier.id }
 
-    if word.char_list().all(c => unicode.is_default_ignorable(c)) { continue }
-    next_id = ids.size
-    words.push(Word { text: word, id: ids.get_or_insert(spelling(word, is_mixed), next_id) })
+    visible = visible_words(typed)
+    if not visible.is_empty() {
+      line += 1
+      if not is_in_stanza { stanza += 1 }
+    }
+
+    is_in_stanza = not visible.is_empty()
+    for word in visible {
+      invariant every earlier in words { ids.get(spelling(earlier.text, is_mixed)) == earlier.id }
+
+      next_id = ids.size
+      id = ids.get_or_insert(spelling(word, is_mixed), next_id)
+      words.push(Word { text: word, id, line, stanza })
+    }
   }
 
   words
+}
+
+const line_ends = ascii_set("\n\r")
+
+// A line ends at LF, CRLF or a lone CR, and at no other whitespace.
+fn typed_lines(text: Str) -> List<Text> {
+  text.replace("\r\n", "\n").split_in(line_ends).map(line => "{line}")
+}
+
+// What can't be seen, such as a byte-order mark, isn't a word.
+fn visible_words(line: Str) -> List<Text> {
+  unicode.words(without_direction_spans(line))
+    .filter(word => not word.char_list().all(c => unicode.is_default_ignorable(c)))
+    .map(word => "{word}")
 }
 
 // Leaves out the invisible marks that open and close a stretch of text in one direction. They come

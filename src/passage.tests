@@ -20,6 +20,29 @@ test "what can't be seen isn't a word" {
   expect texts("\u{feff}one \u{200b} two") == ["one", "two"]
 }
 
+// Returns each word with its stanza and its line.
+fn places(text: Str) -> Text {
+  split(text).map(word => "{word.text}{word.stanza}.{word.line}").join(" ")
+}
+
+test "a line ends at LF, CRLF or a lone CR" {
+  expect places("a b{each("\n", "\r\n", "\r", " \n\t")}c") == "a1.1 b1.1 c1.2"
+}
+
+test "other whitespace only parts words" {
+  space = each("\t", "\u{b}", "\u{c}", "\u{85}", "\u{a0}", "\u{2028}", "\u{2029}")
+  expect places("a{space}b{space}{space}c") == "a1.1 b1.1 c1.1"
+}
+
+test "any run of blank lines parts two stanzas, and those at the ends count for nothing" {
+  blank = each("\n\n", "\r\r", "\n\r", "\r\r\n", "\r\n\r\n \t\r\n\r\n", "\n\u{200b}\n")
+  expect places("\u{feff}{blank}a\nb{blank}c{blank}") == "a1.1 b1.2 c2.3"
+}
+
+test "a direction mark between a CR and an LF is a blank line, though it isn't kept" {
+  expect places("a\r\u{202c}\nb") == "a1.1 b2.2"
+}
+
 test "words that read the same share an id" {
   expect ids("The cat, “the” CAT cats") == [0, 1, 0, 1, 2]
   expect ids("caf\u{e9} cafe\u{301} cafe \u{fb01}n fin") == [0, 0, 1, 2, 2]

@@ -8,6 +8,14 @@ pub data Word {
   stanza: Int,  // From 1. Any run of blank lines parts two stanzas.
 }
 
+// Verse keeps the lines and stanzas that were typed, and prose runs them together.
+pub type Form = prose | verse
+
+// Whether the word at this position has to go on a new line, even if there's room for it.
+pub fn follows_line_end(words: [Word], at: Size, form: Form) -> Bool {
+  form is :verse and at > 0 and words[at - 1].line != words[at].line
+}
+
 // Splits `text` at whitespace.
 pub fn split(text: Str) -> List<Word> {
   // The proofs about a puzzle compare ids, so they'd miss a twin that had an id of its own.

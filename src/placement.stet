@@ -1,6 +1,6 @@
 // Chooses where in a passage the scribes go wrong.
 import random { Rng }
-import ./passage { Word }
+import ./passage { Form, Word }
 import ./scribe { Kind, Mistake }
 
 // Returns the most mistakes that fit in the passage.
@@ -8,13 +8,13 @@ pub fn capacity(words: [Word]) -> Int { room_left(usable_positions(words), []) }
 
 // Returns `count` mistakes that are clear of each other. The kinds take turns, as far as there's
 // room for swaps.
-pub fn choose(words: [Word], count: Size, edit rng: Rng) -> List<Mistake> {
+pub fn choose(words: [Word], count: Size, edit rng: Rng, form: Form = :prose) -> List<Mistake> {
   require count <= capacity(words)
   claim result.size == count
   claim every mistake in result { avoids_twins(words, mistake) }
 
   positions = usable_positions(words)
-  possible = possible_mistakes(positions)
+  possible = possible_mistakes(positions).filter(each => not crosses_line_end(words, each, form))
   kinds = rng.sample(Kind.all, Kind.all.size)
   var chosen = List<Mistake>()
   for turn in 0..count {
@@ -61,6 +61,12 @@ fn possible_mistakes(positions: [Size]) -> List<Mistake> {
   }
 
   mistakes
+}
+
+// Such a swap would move two words out of their own lines. A drop or a repeat fits wherever a swap
+// does, so verse has as much room as prose.
+fn crosses_line_end(words: [Word], mistake: Mistake, form: Form) -> Bool {
+  mistake.kind is :swap and passage.follows_line_end(words, mistake.at + 1, form)
 }
 
 fn touches_punctuation(words: [Word], mistake: Mistake) -> Bool {

@@ -60,3 +60,17 @@ test "any passage can be filled to its capacity" (letters: Letters, seed: u32) {
     for at in mistake.at..mistake.end() { expect passage.is_distinct(words, at) }
   }
 }
+
+test "in verse, two words are swapped only if they're on one line" {
+  (form, expected) = each((Form.prose, "a b c d e f g h"), (Form.verse, "a b e g h"))
+  words = passage.split("a b c\nd\ne f\n\ng h i")
+  var swapped = Set<Size>()
+  for seed in 0..100 {
+    var rng = random.new(seed)
+    for mistake in choose(words, 3, edit rng, form) {
+      if mistake.kind is :swap { swapped.add(mistake.at) }
+    }
+  }
+
+  expect swapped.keys().sorted().map(at => words[at].text).join(" ") == expected
+}

@@ -1,6 +1,6 @@
 // Makes a puzzle, by passing a passage down a random family of scribes.
 import random { Rng }
-import ./passage { Word }
+import ./passage { Form, Word }
 import ./placement
 import ./readings
 import ./scribe { Mistake }
@@ -25,6 +25,7 @@ pub const lost_letter: Char = 'X'
 
 pub type Puzzle {
   pub readonly level: Level,
+  pub readonly form: Form,
   pub readonly seed: Int,
   pub readonly words: List<Word>,
   pub readonly tree: Stemma,
@@ -61,7 +62,7 @@ pub spec fn shows_all(ids: [Int], mistakes: [Mistake]) -> Bool {
 
 pub type Refusal = too_short(room: Int) | too_repetitive
 
-pub fn make(text: Str, level: Level, seed: Int) -> Puzzle {
+pub fn make(text: Str, level: Level, seed: Int, form: Form = :prose) -> Puzzle {
   claim if succeeds {
     result.words == passage.split(text) and result.level == level and result.seed == seed
   }
@@ -74,11 +75,11 @@ pub fn make(text: Str, level: Level, seed: Int) -> Puzzle {
   count = (room / 2).clamp(level.copies, level.mistakes)
   var rng = random.new(seed)
   for _ in 0..max_attempts {
-    mistakes = placement.choose(words, count, edit rng)
+    mistakes = placement.choose(words, count, edit rng, form)
     tree = grow_tree(level, mistakes, edit rng)
     if is_legible(words, tree) {
       letters = deal_letters(tree, edit rng)
-      return Puzzle { level, seed, words, tree, letters }
+      return Puzzle { level, form, seed, words, tree, letters }
     }
   }
 
@@ -220,4 +221,12 @@ pub spec fn was_copied_from(puzzle: Puzzle, letter: Char, parent: Char) -> Bool 
 }
 
 // This is printed on every page, so that a key can be matched to its sheet.
-pub fn Puzzle.label(self) -> Text { "{@level.name} · seed {@seed}" }
+pub fn Puzzle.label(self) -> Text { "{@settings()} · seed {@seed}" }
+
+// Names what it takes to make the puzzle again, besides its passage and its seed.
+pub fn Puzzle.settings(self) -> Text {
+  match @form {
+    :prose => "{@level.name}"
+    :verse => "{@level.name} · verse"
+  }
+}

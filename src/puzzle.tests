@@ -51,6 +51,18 @@ test "the shortest passage works with any seed, and one word less with none" (
   expect make(words[1..].join(" "), level, seed) fails :too_short(_)
 }
 
+test "verse needs no more words than prose, even with each on its own line" (
+  level: Level,
+  seed: u32,
+) {
+  words = List.filled_by(2 * level.copies - 1, at => "w{at}")
+  between = each(" ", "\n", "\n\n")
+  expect mistake_count(make(words.join(between), level, seed, :verse)) == level.copies
+  expect make(words[1..].join(between), level, seed, :verse) fails :too_short(_)
+}
+
+expect make(alice, :easy, 1, :verse).label() == "easy · verse · seed 1"
+
 expect make("", :easy, 1) fails :too_short(0)
 expect make("la ".repeat(50), :easy, 1) fails :too_short(0)
 

@@ -1,4 +1,5 @@
 // Chooses puzzles for a class, so that no visitor has another's answer.
+import ./passage { Form }
 import ./puzzle { Level, Puzzle, Refusal, was_copied_from }
 
 pub type Count = Int where 1 <= it <= 60
@@ -30,6 +31,7 @@ pub fn make(
   level: Level,
   first_seed: Int,
   count: Count,
+  form: Form = :prose,
   seeds_to_try: Size = max_seeds,
 ) -> PuzzleSet {
   claim if succeeds {
@@ -38,7 +40,7 @@ pub fn make(
 
   claim if succeeds {
     every each in result.puzzles {
-      if puzzle.make(text, level, each.seed) returns alone { identical(each, alone) }
+      if puzzle.make(text, level, each.seed, form) returns alone { identical(each, alone) }
     }
   }
 
@@ -46,7 +48,7 @@ pub fn make(
   for _ in 0..seeds_to_try {
     invariant if puzzles.is_empty() { seed == first_seed } else { puzzles[0].seed == first_seed }
 
-    made = puzzle.make(text, level, seed)
+    made = puzzle.make(text, level, seed, form)
     if not puzzles.any(earlier => share_an_answer(earlier, made)) { puzzles.push(made) }
     if puzzles.size == count { return PuzzleSet { puzzles } }
     seed = if seed == Int.max_value() { 0 } else { seed + 1 }
@@ -78,5 +80,5 @@ pub fn name(at: Size) -> Text { "Puzzle {at + 1}" }
 pub fn PuzzleSet.label(self) -> Text {
   (first, last) = (@puzzles[0], @puzzles[@puzzles.size - 1])
   if @puzzles.size == 1 { return first.label() }
-  "{first.level.name} · seeds {first.seed} to {last.seed}"
+  "{first.settings()} · seeds {first.seed} to {last.seed}"
 }

@@ -13,6 +13,8 @@ test "a seed is skipped if its answer is already in the set" {
 expect make(fox, :easy, Int.max_value(), 3).seeds() == [Int.max_value(), 0, 1]
 expect make(fox, :medium, -1, 3).seeds() == [-1, 0, 1]
 expect make(fox, :easy, 3, 1).label() == "easy · seed 3"
+expect make(fox, :easy, 3, 1, :verse).label() == "easy · verse · seed 3"
+expect make(fox, :easy, 3, 2, :verse).label() == "easy · verse · seeds 3 to 4"
 
 test "a set that its seeds don't fill is too repetitive" {
   expect make(fox, :easy, 1, 30, seeds_to_try: 38).puzzles.size == 30

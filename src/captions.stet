@@ -27,7 +27,7 @@ pub fn of(puzzle: Puzzle) -> List<Caption> {
     captions.push(Caption {
       mistake,
       number: index + 1,
-      line: lines.count(line => line.from <= mistake.at),
+      line: scraps.line_number(lines, mistake.at),
       before: puzzle.words.get(mistake.at - 1).map(word => "{word.text} ") else "",
       changed: match mistake.kind {
         :drop => first

@@ -8,6 +8,11 @@ test "a caption quotes the mistake between its neighbors" (seed: u32) {
   expect captions[1].changed == if captions[1].mistake.kind is :drop { "c" } else { "c c" }
 }
 
+test "in verse, a caption has the poem's line, whatever runs on" (seed: u32) {
+  made = puzzles.make("a {"m".repeat(60)} c\nd\n\ne f\ng", :easy, seed, :verse)
+  expect of(made).map(each => each.line) == [1, 1, 3, 4]
+}
+
 test "a quotation that takes two lines is marked on both" {
   caption = Caption {
     mistake: Mistake { kind: :swap, at: 1 },

@@ -13,16 +13,29 @@ const text_width = 284
 const text_size = 16
 const leading = 21
 const padding = 20
+const run_on_indent = 24
 
-// The original's words `from..to`.
-pub data Line { from: Size, to: Size }
+// A printed line, which has the original's words `from..to`.
+pub data Line {
+  from: Size,
+  to: Size,
+  number: Int,
+  is_run_on: Bool = false,    // It continues a line of verse, and has that line's number.
+  follows_gap: Bool = false,  // It starts a stanza, other than the first.
+}
+
+fn Line.indent(self) -> Int {
+  if @is_run_on { run_on_indent } else { 0 }
+}
+
+fn Line.room(self) -> Int { text_width - @indent() }
 
 // Breaks the passage into lines that fit on every scrap.
 pub fn break_lines(puzzle: Puzzle) -> List<Line> {
   claim run_up_to(result, puzzle.words.size)
   claim every line in result { splits_no_swap(puzzle, line.to) }
 
-  var lines = List<Line>(), line = Line { from: 0, to: 0 }
+  var lines = List<Line>(), line = Line { from: 0, to: 0, number: 1 }
   while line.to < puzzle.words.size {
     invariant run_up_to(lines, line.from) and line.from <= line.to <= puzzle.words.size
     invariant splits_no_swap(puzzle, line.to)
@@ -31,15 +44,38 @@ pub fn break_lines(puzzle: Puzzle) -> List<Line> {
     // Swapped words stay on one line, or they'd look like two mistakes.
     swapped = Mistake { kind: :swap, at: line.to }
     step = if puzzle.tree.manuscripts.any(each => each.mistakes.has(swapped)) { 2 } else { 1 }
-    if line.from < line.to and not fits(puzzle, Line { ..line, to: line.to + step }) {
+    is_full = line.from < line.to and not fits(puzzle, Line { ..line, to: line.to + step })
+    if is_full or passage.follows_line_end(puzzle.words, line.to, puzzle.form) {
       lines.push(line)
-      line.from = line.to
+      line = line_below(puzzle, line)
     }
 
     line.to += step
   }
 
   lines + [line]
+}
+
+// Returns the next line, as yet without words.
+fn line_below(puzzle: Puzzle, above: Line) -> Line {
+  (from, to) = (above.to, above.to)
+  (last, next) = (puzzle.words[from - 1], puzzle.words[from])
+  match puzzle.form {
+    :prose => Line { from, to, number: above.number + 1 }
+    :verse => Line {
+      from,
+      to,
+      number: next.line,
+      is_run_on: next.line == last.line,
+      follows_gap: next.stanza != last.stanza,
+    }
+  }
+}
+
+// Returns the number of the line that has the original's word at this position.
+pub fn line_number(lines: [Line], at: Size) -> Int {
+  line = lines.first_where(each => at < each.to) else panic("the lines hold every word")
+  line.number
 }
 
 // Each line starts where the one before it stopped, from the first word until `end`.
@@ -57,7 +93,7 @@ spec fn splits_no_swap(puzzle: Puzzle, line_end: Int) -> Bool {
 
 fn fits(puzzle: Puzzle, line: Line) -> Bool {
   puzzle.tree.manuscripts.all(
-    each => svg.text_width(wording(puzzle, each.mistakes, line), text_size) <= text_width
+    each => svg.text_width(wording(puzzle, each.mistakes, line), text_size) <= line.room()
   )
 }
 
@@ -68,7 +104,8 @@ fn wording(puzzle: Puzzle, mistakes: [Mistake], line: Line) -> Text {
 // Draws the manuscript at this position in the tree.
 pub fn draw(puzzle: Puzzle, lines: [Line], at: Size) -> Block {
   letter = puzzle.letters[at]
-  height = max(lines.size, 2) * leading + 2 * padding
+  rows = lines.size + lines.count(line => line.follows_gap)
+  height = max(rows, 2) * leading + 2 * padding
 
   // The wear depends on just the letter, so it's no clue to a copy's age.
   var rng = random.stream(puzzle.seed, Int(letter))
@@ -80,15 +117,21 @@ pub fn draw(puzzle: Puzzle, lines: [Line], at: Size) -> Block {
   }))
 
   is_right_to_left = passage.is_right_to_left(puzzle.words)
-  x = if is_right_to_left { text_left + text_width } else { text_left }
   number_style = Style { size: 10, color: svg.faded_ink, anchor: :end }
-  text_style = Style { size: text_size, is_right_to_left, max_width: text_width }
-  for row, line in lines {
-    y = padding + text_size + row * leading
-    shapes.push(svg.text(text_left - 8, y, "{row + 1}", number_style))
+  var y = padding + text_size
+  for line in lines {
+    if line.follows_gap { y += leading }
+    if not line.is_run_on {
+      shapes.push(svg.text(text_left - 8, y, "{line.number}", number_style))
+    }
+
+    x = if is_right_to_left { text_left + line.room() } else { text_left + line.indent() }
+    text_style = Style { size: text_size, is_right_to_left, max_width: line.room() }
     shapes.push(
       svg.text(x, y, wording(puzzle, puzzle.tree.manuscripts[at].mistakes, line), text_style)
     )
+
+    y += leading
   }
 
   Block { height, shapes: ["<g class='manuscript'>{shapes}</g>\n"] }

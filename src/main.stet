@@ -7,6 +7,7 @@ import ./booklet
 import ./hints
 import ./key
 import ./marking
+import ./passage { Form }
 import ./puzzle { Level, Puzzle, Refusal }
 import ./puzzle_set { Count, PuzzleSet }
 import ./sheet
@@ -17,6 +18,7 @@ data Options {
   file: cli.FileOrDash?,
   out: cli.File,  // a new or empty folder for the pages
   level: Level = :medium,  // one copy is lost on hard and expert sheets
+  verse: Bool,  // keep the lines and stanzas of a poem
   paper: Paper = :a4,  // the size of the pages
   seed: Int?,  // make the same puzzle again (a seed is printed on each page)
   count: Count?,  // make a set of 1 to 60 puzzles, whose answers all differ
@@ -105,10 +107,11 @@ fn whole_set(set: PuzzleSet, title: Str, paper: Paper) -> Output {
 }
 
 fn make(text: Str, seed: Int, options: Options) -> Output {
+  form: Form = if options.verse { :verse } else { :prose }
   if options.count is some(count) {
-    whole_set(puzzle_set.make(text, options.level, seed, count), options.title, options.paper)
+    whole_set(puzzle_set.make(text, options.level, seed, count, form), options.title, options.paper)
   } else {
-    one_puzzle(puzzle.make(text, options.level, seed), options.title, options.paper)
+    one_puzzle(puzzle.make(text, options.level, seed, form), options.title, options.paper)
   }
 }
 

@@ -300,3 +300,126 @@ test "a kill, a power cut or a failing disk leaves all of a set or none" with sc
   set_time_limit(120s)
   with_tool(() => check_all_or_nothing("in -o a -l easy --seed 1 --count 2"))
 }
+
+// Returns what's beside each row of each manuscript on these pages: its number, ">" if it has none,
+// or "_" for a gap.
+fn margins(pages: Str) -> List<Text> {
+  drawn = pages.words().map(name => read_file("out/{name}.svg") else panic("it was saved")).join("")
+  drawn.split_text("<g class='manuscript'>")[1..].map(rest => margin(rest.cut_text("</g>\n").0))
+}
+
+fn margin(scrap: Str) -> Text {
+  var rows = List<Text>()
+  for text in scrap.split_text("<text ")[2..] {
+    y = text.cut_text(` y="`).1?.cut('"').0.to_int() else panic("it has a baseline")
+    row = (y - 36) / 21
+    rows.grow_to(row + 1, "_")
+    if text.contains(`font-size="10"`) {
+      rows[row] = texts_in(text)[0]
+    } else if rows[row] == "_" {
+      rows[row] = ">"
+    }
+  }
+
+  rows.join(" ")
+}
+
+fn has_foot(page: Str, words: Str) -> Bool {
+  read_file("out/{page}.svg") is some(drawn) and drawn.contains(">{words} · page 1 of ")
+}
+
+test "a poem keeps its lines and its stanzas, on every manuscript" with scenarios {
+  poem = tyger.replace("skies", "skies.") + "\n"
+  with_tool(() => {
+    expect run_command("--out out --verse --level easy --seed 1", input: poem) == CommandResult {
+      stdout: "Saved sheet-1.svg, sheet-2.svg, key-1.svg in out (easy · verse · seed 1)\n",
+    }
+
+    expect margins("sheet-1 sheet-2") == List.filled(5, "1 2 3 4 _ 5 6 7 8")
+    expect groups_in("out/sheet-1.svg", "manuscript")[0][..5]
+      == ["O", "1", "Tyger Tyger, burning bright,", "2", "In the forests of the night;"]
+    expect has_foot("sheet-1", "Sheet · easy · verse · seed 1")
+    expect has_foot("key-1", "Key · easy · verse · seed 1")
+  })
+}
+
+test "a poem's line endings, indentation and extra blank lines make no difference" with scenarios {
+  poem = "\r\n\r\nTyger Tyger, burning bright,\r\n  In the forests of the night;\r\n"
+    + "What immortal hand or eye,\r\n  Could frame thy fearful symmetry?\r\n\r\n \t\r\n\r\n"
+    + "In what distant deeps or skies.\rBurnt the fire of thine eyes?\r"
+    + "On what wings dare he aspire?\rWhat the hand, dare seize the fire?\r\n\r\n"
+  options = "--verse --level hard --seed 3 --count 1 --paper letter --title Blake"
+  with_tool(() => {
+    write_file("poem.txt", poem)
+    expect run_command("--out out poem.txt {options}")
+      == CommandResult { stdout: "Saved 1 puzzle in out (hard · verse · seed 3)\n" }
+    expect margins("01-sheet-1 01-sheet-2") == List.filled(7, "1 2 3 4 _ 5 6 7 8")
+
+    expect run_command("--out tidy {options}", input: tyger.replace("skies", "skies.")).exit_code
+      == 0
+    expect read_file("out/visitors.html") is some(file) and read_file("tidy/visitors.html") == file
+  })
+}
+
+const buckle = "One, two,\nBuckle my shoe;\nThree, four,\nShut the door;\nFive, six,\n"
+  + "Pick up sticks;\nSeven, eight,\nLay them straight;\nNine, ten,\nA big fat hen;\n"
+  + "Eleven, twelve,\nDig and delve;\nThirteen, fourteen,\nMaids a-courting;\nFifteen, sixteen,\n"
+  + "Maids in the kitchen;\nSeventeen, eighteen,\nMaids in waiting;\nNineteen, twenty,\n"
+  + "My plate's empty.\n"
+
+test "short lines each take a line in verse" with scenarios {
+  with_tool(() => {
+    expect run_command("--out out --verse --level easy --seed 2", input: buckle) == CommandResult {
+      stdout: "Saved sheet-1.svg, sheet-2.svg, sheet-3.svg, key-1.svg in out "
+        + "(easy · verse · seed 2)\n",
+    }
+
+    numbers = List.filled_by(20, at => "{at + 1}").join(" ")
+    expect margins("sheet-1 sheet-2 sheet-3") == List.filled(5, numbers)
+  })
+}
+
+test "without --verse, short lines are run together" with scenarios {
+  with_tool(() => {
+    expect run_command("--out out --level easy --seed 2", input: buckle) == CommandResult {
+      stdout: "Saved sheet-1.svg, sheet-2.svg, key-1.svg in out (easy · seed 2)\n",
+    }
+
+    expect groups_in("out/sheet-1.svg", "manuscript")[0][2].starts_with("One, two, Buckle my")
+  })
+}
+
+test "a set can be in verse, where a long line runs on in every copy" with scenarios {
+  poem = "Ah, distinctly I remember,\nIt was in the bleak December;\n"
+    + "And each separate dying ember wrought its ghost upon the floor.\n"
+    + "Eagerly I wished the morrow;\n"
+  with_tool(() => {
+    expect run_command("--out out --verse --level expert --seed 5 --count 2", input: poem)
+      == CommandResult { stdout: "Saved 2 puzzles in out (expert · verse · seeds 5 to 6)\n" }
+    expect margins("01-sheet-1 01-sheet-2") == List.filled(9, "1 2 3 > 4")
+
+    // Here a scribe repeats "wrought", which leaves no room for the last word.
+    expect margins("02-sheet-1 02-sheet-2") == List.filled(9, "1 2 3 > > 4")
+    expect has_foot("answers-1", "Answers · expert · verse · seeds 5 to 6")
+    expect has_foot("hints-1", "Hints · expert · verse · seeds 5 to 6")
+  })
+}
+
+test "a poem can be one line, with no line ending" with scenarios {
+  with_tool(() => {
+    expect run_command("--out out --verse --level easy --seed 2", input: fox.trim())
+      == CommandResult {
+        stdout: "Saved sheet-1.svg, sheet-2.svg, key-1.svg in out (easy · verse · seed 2)\n",
+      }
+
+    expect margins("sheet-1 sheet-2") == List.filled(5, "1 >")
+  })
+}
+
+test "a poem that's too short is refused, and nothing is saved" with scenarios {
+  with_tool(() => {
+    ran = run_command("{easy_one} --verse", input: "Come, my friend,\ngo away.\n")
+    expect ran.exit_code == 1 and ran.stdout == "" and ran.stderr.contains("room for 3 mistakes")
+    expect read_file("out/sheet-1.svg") is none
+  })
+}

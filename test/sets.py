@@ -8,7 +8,7 @@ import xml.etree.ElementTree as xml
 import solve
 from harness import PAPERS, booklets_of, make_pages, make_set, pages_of
 from layout import FOX
-from solve import LEVELS, PASSAGES, SVG, texts
+from solve import LEVELS, PASSAGES, POEMS, SVG, settings, texts
 
 TITLE = "Tom & <Jerry>"
 
@@ -22,10 +22,10 @@ def without_header(page, number):
 def check_puzzle(files, number, passage, level, *options):
     """Checks that a puzzle is the one that its seed makes alone. Returns its seed and solution."""
     drawn = [pages_of(files, f"{number:02}-{name}") for name in ("sheet", "key")]
-    seed = int(re.search(r">Sheet · \w+ · seed (\S+) ·", drawn[0][0])[1])
+    seed = int(re.search(r">Sheet · [\w ·]+ · seed (\S+) ·", drawn[0][0])[1])
     for pages, alone in zip(drawn, make_pages(passage, level, seed, *options), strict=True):
         assert [without_header(page, number) for page in pages] == alone
-    return seed, solve.check(passage, level, seed)
+    return seed, solve.check(passage, level, seed, "--verse" in options)
 
 
 def read_pages(files, name, label):
@@ -115,8 +115,8 @@ def check_booklets(files, count, paper):
     assert len(files) == sum(1 + len(pages) for _, pages in booklets), "there are no other files"
 
 
-def check(passage, level, seed, count, paper):
-    options = ["--paper", paper, "--title", TITLE]
+def check(passage, level, seed, count, paper, is_verse=False):
+    options = ["--paper", paper, "--title", TITLE] + ["--verse"] * is_verse
     files = make_set(passage, level, seed, count, *options)
     puzzles = dict(
         check_puzzle(files, number, passage, level, *options) for number in range(1, count + 1)
@@ -125,8 +125,9 @@ def check(passage, level, seed, count, paper):
     assert len(answers) == count, "two puzzles have the same answer"
 
     seeds = f"seeds {seed} to {list(puzzles)[-1]}" if count > 1 else f"seed {seed}"
-    check_answers(read_pages(files, "answers", f"{level} · {seeds}"), puzzles)
-    check_hints(read_pages(files, "hints", f"{level} · {seeds}"), puzzles)
+    label = f"{settings(level, is_verse)} · {seeds}"
+    check_answers(read_pages(files, "answers", label), puzzles)
+    check_hints(read_pages(files, "hints", label), puzzles)
     check_booklets(files, count, paper)
 
 
@@ -136,6 +137,8 @@ def main():
     for turn, level in enumerate(LEVELS):
         for seed, passage in enumerate(PASSAGES, turn):
             cases.append((passage, level, 10 * seed, 6, list(PAPERS)[seed % 2]))
+        for seed, poem in enumerate(POEMS, turn):
+            cases.append((poem, level, 10 * seed, 3, list(PAPERS)[seed % 2], True))
 
     for case in cases:
         try:

@@ -35,7 +35,22 @@ PASSAGES = [
     GERMAN,
 ]
 
+POEMS = [
+    "\r\n\r\nTyger Tyger, burning bright,\r\n  In the forests of the night;\r\n \t\r\n\r\n"
+    "What immortal hand or eye,\rCould frame\fthy\u2028fearful\x85symmetry?\r\r",
+    "Ah, distinctly I remember,\nIt was in the bleak December;\n\n"
+    "And each separate dying ember wrought its ghost upon the floor.\n"
+    "Eagerly I wished the morrow;\n",
+    "\n".join(PASSAGES[1].split()),
+    "row your boat\n" * 7,
+    PASSAGES[0],
+    HEBREW.replace(" על ", "\nעל ").replace(" ורוח ", "\n\nורוח "),
+    GERMAN.replace(" und ", "\n\nund "),
+]
+LEADING = 21
+
 Solution = collections.namedtuple("Solution", "lines parents mistakes")
+Row = collections.namedtuple("Row", "number text")  # What runs on has no number.
 
 
 @functools.cache
@@ -54,6 +69,27 @@ def groups(name, kind):
 
 def texts(group):
     return ["".join(text.itertext()) for text in group.iter(SVG + "text")]
+
+
+def rows_of(scrap):
+    """Returns each row of a scrap's writing, with the small number that's level with it."""
+    _, *written = scrap.iter(SVG + "text")
+    labels = {each.get("y"): each.text for each in written if each.get("font-size") == "10"}
+    lines = [each for each in written if each.get("font-size") == "16"]
+    rows = [Row(labels.pop(line.get("y"), None), line) for line in lines]
+    assert not labels and len(written) == sum(2 if row.number else 1 for row in rows)
+    return rows
+
+
+def lines_of(scrap):
+    """Returns a scrap's numbered lines, each with whatever runs on from it."""
+    lines = []
+    for number, text in rows_of(scrap):
+        if number:
+            assert number == str(len(lines) + 1), "the lines are numbered from 1"
+            lines.append([])
+        lines[-1] += (text.text or "").split()
+    return list(map(" ".join, lines))
 
 
 def prose(name):
@@ -190,21 +226,46 @@ def check_lines(scraps, survivors):
             start += len(model.split())
 
 
-def check_layout(passage, level, seed):
-    """Checks the numbers and the direction of the lines, and that a key can find its sheet."""
-    direction = "rtl" if passage == HEBREW else "ltr"
-    for scrap in groups("sheet", "manuscript"):
-        _, *rows = scrap.iter(SVG + "text")
-        for number, (label, line) in enumerate(zip(rows[::2], rows[1::2], strict=True), 1):
-            assert (label.text, label.get("y")) == (str(number), line.get("y"))
-            assert line.get("direction") == direction
-            assert (int(line.get("x")) > 300) == (direction == "rtl"), "it starts at the margin"
+def check_verse(passage, original):
+    """Checks that the original has the typed lines, with a gap a line high between stanzas."""
+    typed = "\n".join(" ".join(line.split()) for line in re.split("\r\n|\r|\n", passage))
+    rows = rows_of(original)
+    shown = rows[0].text.text
+    for above, row in itertools.pairwise(rows):
+        step = int(row.text.get("y")) - int(above.text.get("y"))
+        between = {LEADING: "\n", 2 * LEADING: "\n\n"} if row.number else {LEADING: " "}
+        shown += between[step] + row.text.text
+    assert shown == re.sub("\n\n+", "\n\n", typed).strip(), f"O is set out as {shown!r}"
+
+
+def settings(level, is_verse):
+    return f"{level} · verse" if is_verse else level
+
+
+def check_layout(passage, level, seed, is_verse):
+    """Checks the place and the direction of the lines, and that a key can find its sheet."""
+    direction = "rtl" if passage.split() == HEBREW.split() else "ltr"
+    manuscripts = groups("sheet", "manuscript")
+    [places] = {
+        tuple((number, text.get("x"), text.get("y")) for number, text in rows_of(scrap))
+        for scrap in manuscripts
+    }
+    margin = int(places[0][1])
+    assert (margin > 300) == (direction == "rtl"), "it starts at the margin"
+    for number, x, _ in places:
+        indent = margin - int(x) if direction == "rtl" else int(x) - margin
+        assert indent == (0 if number else 24) and (number or is_verse)
+    for scrap in manuscripts:
+        assert {row.text.get("direction") for row in rows_of(scrap)} == {direction}
+    if is_verse:
+        check_verse(passage, manuscripts[0])
     assert {quote.get("direction") for quote in find_all("key", f".//{SVG}tspan/..")} == {direction}
 
     for name in ("sheet", "key"):
         for number, page in enumerate(pages(name), 1):
             place = f"page {number} of {len(pages(name))}"
-            assert texts(page)[-1] == f"{name.title()} · {level} · seed {seed} · {place}"
+            label = f"{settings(level, is_verse)} · seed {seed}"
+            assert texts(page)[-1] == f"{name.title()} · {label} · {place}"
 
 
 def check_sheet(survivors, parents, numbered):
@@ -261,12 +322,14 @@ def check_evidence(survivors, parents, numbered):
         assert survivors[one] - survivors[other], f"{one} has a mistake that {other} hasn't"
 
 
-def check(passage, level, seed):
+def check(passage, level, seed, is_verse=False):
     command = [os.environ["PROGRAM"], "--out", "out", "--level", level, "--seed", str(seed)]
+    command += ["--verse"] * is_verse
     subprocess.run(command, input=passage.encode(), stdout=subprocess.DEVNULL, check=True)
 
-    # A scrap has its letter, and then a number and some words for each line.
-    scraps = {texts(scrap)[0]: texts(scrap)[2::2] for scrap in groups("sheet", "manuscript")}
+    manuscripts = {texts(scrap)[0]: scrap for scrap in groups("sheet", "manuscript")}
+    scraps = {name: lines_of(scrap) for name, scrap in manuscripts.items()}
+    rows = {name: [row.text.text or "" for row in rows_of(manuscripts[name])] for name in scraps}
     assert "OABCDEFGH".startswith("".join(scraps)), "the scraps are in the order of their letters"
     assert " ".join(scraps["O"]).split() == passage.split(), "O is the passage"
 
@@ -283,7 +346,8 @@ def check(passage, level, seed):
 
     numbered = sorted(set().union(*mistakes.values()))
     check_lines(scraps, survivors)
-    check_layout(passage, level, seed)
+    check_lines(rows, survivors)  # So a line runs on at the same word in every copy.
+    check_layout(passage, level, seed, is_verse)
     check_sheet(survivors, parents, numbered)
     check_key(scraps["O"], survivors, parents, mistakes, numbered)
     check_evidence(survivors, parents, numbered)
@@ -292,15 +356,23 @@ def check(passage, level, seed):
     return Solution(scraps["O"], parents, mistakes)
 
 
+def as_poem(passage, rng):
+    """Breaks a passage into lines and stanzas at random, with every kind of line ending."""
+    spaces = [" "] * rng.choice([4, 20, 60]) + ["\t", "\n", "\r\n", "\r", "\n\r", "\n \n\n "]
+    return "".join(rng.choice(spaces) + word for word in passage.split(" "))
+
+
 def main():
     for seed, level in itertools.product(range(10), LEVELS):
         # Few different words make it likely that mistakes will look like other mistakes.
         babble = " ".join(random.Random(seed).choices("a b c d e f g h".split(), k=60))
-        for passage in PASSAGES + [babble]:
+        cases = [(passage, False) for passage in PASSAGES + [babble]]
+        cases += [(poem, True) for poem in POEMS + [as_poem(babble, random.Random(seed))]]
+        for passage, is_verse in cases:
             try:
-                check(passage, level, seed)
+                check(passage, level, seed, is_verse)
             except Exception:
-                print(f"--level {level} --seed {seed}: {passage}")
+                print(f"--level {level} --seed {seed}{' --verse' * is_verse}: {passage!r}")
                 raise
 
 

@@ -10,7 +10,7 @@ import sys
 import unicodedata
 
 from harness import make_pages, measure, skip_without_chromium
-from solve import LEVELS, readings
+from solve import LEVELS, as_poem, readings
 
 SCRAP_WIDTH = 364
 LATIN, HEBREW, ARABIC = "abcdefghik", "אבגדהוזחטי", "ابتثجحخدذر"
@@ -38,7 +38,7 @@ function measure(line) {
 
 document.body.textContent = JSON.stringify([...document.querySelectorAll("section")].map(sheet =>
   [...sheet.querySelectorAll(".manuscript")].map(scrap =>
-    [...scrap.querySelectorAll("text")].filter((_, at) => at > 0 && at % 2 == 0).map(measure))));
+    [...scrap.querySelectorAll("text[font-size='16']")].map(measure))));
 """
 
 
@@ -92,8 +92,8 @@ def marked_passage(rng):
     )
 
 
-def make_sheet(passage, level, seed):
-    sheet, _ = make_pages(passage, level, seed)
+def make_sheet(passage, level, seed, *options):
+    sheet, _ = make_pages(passage, level, seed, *options)
     return f"<section>{''.join(sheet)}</section>"
 
 
@@ -112,6 +112,7 @@ def direction_of(words):
 
 def problems(manuscripts):
     original, *scraps = manuscripts
+    assert original, "its lines were found"
     direction = direction_of(word for line in original for word in line["typed"])
     if any(line["direction"] != direction for line in original):
         yield f"it should be set {direction}"
@@ -137,10 +138,14 @@ def main():
             passages += [two_script_passage(LATIN, alphabet), two_script_passage(alphabet, LATIN)]
 
     cases = [(passage, LEVELS[seed % 4], seed) for seed, passage in enumerate(passages)]
+    cases += [
+        (as_poem(passage, random.Random(seed)), level, seed, "--verse")
+        for passage, level, seed in cases[::3]
+    ]
     drawn = measure([make_sheet(*case) for case in cases], MEASURE)
     failures = [
-        f"--level {level} --seed {seed}: {passage}\n{problem}"
-        for (passage, level, seed), manuscripts in zip(cases, drawn, strict=True)
+        f"--level {level} --seed {seed} {' '.join(options)}: {passage!r}\n{problem}"
+        for (passage, level, seed, *options), manuscripts in zip(cases, drawn, strict=True)
         if (problem := next(problems(manuscripts), None))
     ]
     if failures:

@@ -10,7 +10,7 @@ import sys
 import xml.etree.ElementTree as xml
 
 from harness import PAPERS, make_pages, make_set, pages_of
-from solve import GERMAN, LEVELS, PASSAGES, SVG
+from solve import GERMAN, LEVELS, PASSAGES, POEMS, SVG
 
 UNITS_PER_MM = 4
 MARGIN = 10 * UNITS_PER_MM  # A printer may not reach any nearer to the edge.
@@ -208,16 +208,16 @@ def problems(page, paper):
     yield from wrong_size(page, paper)
 
 
-def check(passage, level, seed):
-    drawn = {}
+def check(passage, level, seed, *options):
+    drawn, command = {}, " ".join(["--level", level, "--seed", str(seed), *options])
     for paper in PAPERS:
-        sheet, key = make_pages(passage, level, seed, "--paper", paper)
+        sheet, key = make_pages(passage, level, seed, "--paper", paper, *options)
         pages = [Page(xml.fromstring(svg)) for svg in sheet + key]
         for page in pages:
             for problem in problems(page, paper):
-                sys.exit(f"--level {level} --seed {seed} --paper {paper}: {passage}\n{problem}")
+                sys.exit(f"{command} --paper {paper}: {passage}\n{problem}")
         drawn[paper] = [list(map(xml.tostring, block)) for page in pages for block in page.blocks]
-    assert drawn["a4"] == drawn["letter"], f"--level {level} --seed {seed}: the papers differ"
+    assert drawn["a4"] == drawn["letter"], f"{command}: the papers differ"
 
 
 def check_set(passage, level, count):
@@ -251,6 +251,13 @@ def main():
         # These scraps fill a page, are too tall for US Letter, and are too tall for either paper.
         for count in (400, 470, 520):
             check(" ".join(map(str, range(100, 100 + count))), level, count)
+
+        for seed, poem in enumerate(POEMS):
+            check(poem, level, seed, "--verse")
+
+        # It's only the gaps that make these scraps too tall for US Letter, and then for either.
+        for count in (24, 26):
+            check("\n\n".join(map(str, range(100, 100 + count))), level, count, "--verse")
 
 
 if __name__ == "__main__":

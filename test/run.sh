@@ -47,6 +47,9 @@ expect_text out usage
 seq 10000 > long
 expect_exit 0 "$PROGRAM" long --out large --level expert --seed 1
 expect_text large/sheet-1.svg '10000</text>'
+expect_exit 0 "$PROGRAM" --verse long --out poem --level expert --seed 1
+expect_text out '(expert · verse · seed 1)'
+[ "$(grep -c '>10000</text>' poem/sheet-1.svg)" = 2 ] || { echo "line 10000 is wrong"; exit 1; }
 
 # The largest set, of a passage that's still far too long.
 seq 2000 > long

@@ -23,10 +23,14 @@ pub fn split(text: Str) -> List<Word> {
     every b in result { a.text != b.text or a.id == b.id }
   }
 
+  claim are_numbered(result)
+
   is_mixed = mixes_alphabets(text)
   var ids = Map<Text, Int>(), words = List<Word>(), line = 0, stanza = 0, is_in_stanza = false
   for typed in typed_lines(text.trim_prefix("\u{feff}")) {
     invariant every earlier in words { ids.get(spelling(earlier.text, is_mixed)) == earlier.id }
+    invariant are_numbered(words)
+    invariant (words.last()?.line else 0) == line
 
     visible = visible_words(typed)
     if not visible.is_empty() {
@@ -35,8 +39,12 @@ pub fn split(text: Str) -> List<Word> {
     }
 
     is_in_stanza = not visible.is_empty()
-    for word in visible {
+    for done, word in visible {
       invariant every earlier in words { ids.get(spelling(earlier.text, is_mixed)) == earlier.id }
+      invariant are_numbered(words)
+      invariant (words.last()?.line else 0)
+        == if done == 0 and is_in_stanza { line - 1 } else { line }
+      invariant done == 0 or words.last()?.stanza == stanza
 
       next_id = ids.size
       id = ids.get_or_insert(spelling(word, is_mixed), next_id)
@@ -45,6 +53,17 @@ pub fn split(text: Str) -> List<Word> {
   }
 
   words
+}
+
+// The lines count up from 1 with none left out, and a stanza never starts in the middle of one.
+pub spec fn are_numbered(words: [Word]) -> Bool {
+  (words.is_empty() or words[0].line == 1) and every at in 1..words.size {
+    words[at].line == words[at - 1].line + 1 or share_a_line(words[at - 1], words[at])
+  }
+}
+
+pub spec fn share_a_line(one: Word, other: Word) -> Bool {
+  one.line == other.line and one.stanza == other.stanza
 }
 
 const line_ends = ascii_set("\n\r")

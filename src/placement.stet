@@ -12,6 +12,9 @@ pub fn choose(words: [Word], count: Size, edit rng: Rng, form: Form = :prose) ->
   require count <= capacity(words)
   claim result.size == count
   claim every mistake in result { avoids_twins(words, mistake) }
+  claim if form is :verse {
+    every mistake in result { is_on_one_line(words, mistake) }
+  }
 
   positions = usable_positions(words)
   possible = possible_mistakes(positions).filter(each => not crosses_line_end(words, each, form))
@@ -35,6 +38,10 @@ pub fn choose(words: [Word], count: Size, edit rng: Rng, form: Form = :prose) ->
 // The mistake is within the passage, and none of its words appears again within two words.
 pub spec fn avoids_twins(words: [Word], mistake: Mistake) -> Bool {
   passage.has_no_twin(words, mistake.at) and passage.has_no_twin(words, mistake.end() - 1)
+}
+
+pub spec fn is_on_one_line(words: [Word], mistake: Mistake) -> Bool {
+  mistake.end() <= words.size and words[mistake.at].line == words[mistake.end() - 1].line
 }
 
 fn usable_positions(words: [Word]) -> List<Size> {

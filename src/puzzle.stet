@@ -37,6 +37,12 @@ pub type Puzzle {
   claim every mistake: Mistake {
     if was_made(@tree.manuscripts, mistake) { placement.avoids_twins(@words, mistake) }
   }
+  claim not @words.is_empty() and passage.are_numbered(@words)
+  claim every mistake: Mistake {
+    if @form is :verse and was_made(@tree.manuscripts, mistake) {
+      placement.is_on_one_line(@words, mistake)
+    }
+  }
 
 // The sheet says that one copy is lost if the level has one, and otherwise that all have survived.
 pub spec fn suits(tree: [Manuscript], level: Level) -> Bool {
@@ -64,8 +70,14 @@ pub type Refusal = too_short(room: Int) | too_repetitive
 
 pub fn make(text: Str, level: Level, seed: Int, form: Form = :prose) -> Puzzle {
   claim if succeeds {
-    result.words == passage.split(text) and result.level == level and result.seed == seed
+    result.words == passage.split(text)
+      and result.level == level
+      and result.seed == seed
+      and result.form == form
   }
+
+  // The form has no say in this, so verse is too short just when prose is.
+  claim (fails Refusal.too_short(_)) == (placement.capacity(passage.split(text)) < level.copies)
 
   words = passage.split(text)
   room = placement.capacity(words)

@@ -34,12 +34,16 @@ fn Line.room(self) -> Int { text_width - @indent() }
 pub fn break_lines(puzzle: Puzzle) -> List<Line> {
   claim run_up_to(result, puzzle.words.size)
   claim every line in result { splits_no_swap(puzzle, line.to) }
+  claim every row, line in result { line.from < line.to and is_set_out(puzzle, row, line) }
 
   var lines = List<Line>(), line = Line { from: 0, to: 0, number: 1 }
   while line.to < puzzle.words.size {
     invariant run_up_to(lines, line.from) and line.from <= line.to <= puzzle.words.size
     invariant splits_no_swap(puzzle, line.to)
       and every full in lines { splits_no_swap(puzzle, full.to) }
+
+    invariant every row, full in lines { full.from < full.to and is_set_out(puzzle, row, full) }
+    invariant (line.from < line.to or line.to == 0) and is_set_out(puzzle, lines.size, line)
 
     // Swapped words stay on one line, or they'd look like two mistakes.
     swapped = Mistake { kind: :swap, at: line.to }
@@ -74,6 +78,12 @@ fn line_below(puzzle: Puzzle, above: Line) -> Line {
 
 // Returns the number of the line that has the original's word at this position.
 pub fn line_number(lines: [Line], at: Size) -> Int {
+  claim every line in lines {
+    if line.from <= at < line.to and run_up_to(lines, lines[lines.size - 1].to) {
+      result == line.number
+    }
+  }
+
   line = lines.first_where(each => at < each.to) else panic("the lines hold every word")
   line.number
 }
@@ -83,6 +93,22 @@ spec fn run_up_to(lines: [Line], end: Int) -> Bool {
   (if lines.is_empty() { end == 0 } else { lines[0].from == 0 and lines[lines.size - 1].to == end })
     and (every line in lines { line.from <= line.to })
     and every row in 1..lines.size { lines[row - 1].to == lines[row].from }
+}
+
+// Prose is numbered as it's printed. In verse, a line has words from just one typed line, whose
+// number it has. It runs on unless it starts that line, and follows a gap if it starts a stanza.
+spec fn is_set_out(puzzle: Puzzle, row: Int, line: Line) -> Bool {
+  if puzzle.form is :prose {
+    return line.number == row + 1 and not line.is_run_on and not line.follows_gap
+  }
+
+  first = puzzle.words.get(line.from) else return false
+  before = puzzle.words.get(line.from - 1)
+  line.number == first.line
+    and line.is_run_on == (before is some(word) and word.line == first.line)
+    and line.follows_gap == (before is some(word) and word.stanza != first.stanza)
+    and line.to <= puzzle.words.size
+    and every at in line.from..line.to { passage.share_a_line(first, puzzle.words[at]) }
 }
 
 spec fn splits_no_swap(puzzle: Puzzle, line_end: Int) -> Bool {

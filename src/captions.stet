@@ -20,9 +20,13 @@ pub data Caption {
 }
 
 pub fn of(puzzle: Puzzle) -> List<Caption> {
+  claim every caption in result { names_its_line(caption, scraps.break_lines(puzzle)) }
+
   lines = scraps.break_lines(puzzle)
   var captions = List<Caption>()
   for index, mistake in puzzle.tree.all_mistakes() {
+    invariant every caption in captions { names_its_line(caption, lines) }
+
     first = puzzle.words[mistake.at].text
     captions.push(Caption {
       mistake,
@@ -40,6 +44,15 @@ pub fn of(puzzle: Puzzle) -> List<Caption> {
   }
 
   captions
+}
+
+// It has the number of whichever line has a word of its mistake.
+spec fn names_its_line(caption: Caption, lines: [scraps.Line]) -> Bool {
+  every line in lines {
+    if line.from < caption.mistake.end() and caption.mistake.at < line.to {
+      caption.line == line.number
+    }
+  }
 }
 
 pub fn Caption.label(self) -> Text { "{@number} · {@mistake.kind.verb}" }

@@ -117,6 +117,32 @@ spec fn splits_no_swap(puzzle: Puzzle, line_end: Int) -> Bool {
   }
 }
 
+// Whatever its mistakes, a scrap's line has no word from any other line of the poem.
+pub proof fn no_word_changes_line(puzzle: Puzzle, line: Line, at: Size) {
+  require puzzle.form is :verse, break_lines(puzzle).has(line), at < puzzle.tree.manuscripts.size
+  claim every position in scribe.transcribe(
+    puzzle.tree.manuscripts[at].mistakes,
+    line.from,
+    line.to,
+  ) {
+    puzzle.words.get(position)?.line == line.number
+  }
+
+  stays_on_its_line(puzzle.tree.manuscripts[at].mistakes, line, line.to)
+}
+
+proof fn stays_on_its_line(mistakes: [Mistake], line: Line, done: Int) {
+  require done <= line.to
+  require not scribe.makes(mistakes, :swap, line.from - 1),
+    not scribe.makes(mistakes, :swap, line.to - 1)
+  decreases done - line.from
+  claim every position in scribe.positions_written(mistakes, line.from, done) {
+    line.from <= position < line.to
+  }
+
+  if line.from < done { stays_on_its_line(mistakes, line, done - 1) }
+}
+
 fn fits(puzzle: Puzzle, line: Line) -> Bool {
   puzzle.tree.manuscripts.all(
     each => svg.text_width(wording(puzzle, each.mistakes, line), text_size) <= line.room()

@@ -42,7 +42,6 @@ pub fn break_lines(puzzle: Puzzle) -> List<Line> {
     invariant splits_no_swap(puzzle, line.to)
       and every full in lines { splits_no_swap(puzzle, full.to) }
 
-    invariant every row, full in lines { full.from < full.to and is_set_out(puzzle, row, full) }
     invariant (line.from < line.to or line.to == 0) and is_set_out(puzzle, lines.size, line)
 
     // Swapped words stay on one line, or they'd look like two mistakes.

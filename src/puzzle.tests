@@ -166,6 +166,21 @@ test "sheets for different trees differ only in their texts" {
   expect shapes.size >= 10 and by_height.size <= 2
 }
 
+test "sheets in verse for different trees differ only in their texts" {
+  level = each(Level.all)
+  letters = "αβγδεζηθ".char_list()
+  words = List.filled_by(40, at => "{letters[at / 8]}{letters[at % 8]}")
+  lines = words.chunks(4).map(line => line.join(" "))
+  poem = lines.chunks(3).map(stanza => stanza.join("\n")).join("\n\n")
+  var rests = Set<Text>()
+  for seed in 0..20 {
+    puzzle = Puzzle { ..make(poem, level, seed, :verse), seed: 0 }
+    rests.add(without_texts(sheet.pages(puzzle, "", :a4)))
+  }
+
+  expect rests.size == 1
+}
+
 // A mistake in a word that appears just once can't be explained in any other way.
 fn repeats_a_word_that_could_go_wrong(words: [Word]) -> Bool {
   for at, word in words {

@@ -20,9 +20,22 @@ Makes a printable puzzle from a short passage. The passage goes down a family tr
 | hard | 6 | 1 | 10 | 13 |
 | expert | 8 | 1 | 14 | 17 |
 
-The passage is UTF-8 text, and 40 to 70 words work best. One that repeats its words close together, or mixes left-to-right and right-to-left scripts, needs more than the fewest. Each run makes a new puzzle. To make one again, give the same passage with the level and seed that are at the foot of its pages.
+The passage is UTF-8 text, and 40 to 70 words work best. One that repeats its words close together, or mixes left-to-right and right-to-left scripts, needs more than the fewest. Each run makes a new puzzle. To make one again, give the same passage with the level and seed that are at the foot of its pages, and `--verse` if it says "verse" there.
 
 The exit code is 1 if the passage is too short or too repetitive, 2 for a wrong option or unreadable input, and 3 if the pages couldn't be saved.
+
+## Poems
+
+    tmp/main poem.txt --out tmp/poem --verse
+
+`--verse` keeps your lines and stanzas, and works with every other option. Without it, they're run together.
+
+- Each line that you typed starts a new line on every manuscript. They're numbered from 1, and the key and the hints use those numbers.
+- A line ends at LF, CRLF or a lone CR. Other whitespace only parts words, so indentation isn't kept.
+- Any run of blank lines between stanzas leaves one gap, a line high. Those at the start and the end leave none.
+- A line that's too long for a scrap runs on below, at the same word in every copy. What runs on is indented, and has no number.
+
+A poem needs no more words than prose, but a seed may make a different puzzle. One that takes more than about 40 lines, with its gaps and run-ons, gets pages that are taller than the paper.
 
 ## A set for a class
 
@@ -56,7 +69,9 @@ Other lookalikes aren't known. No two letters of one script count as the same, s
 - **The key's tree fits the scraps' texts, and no other does** (src/answer.stet). Take any tree that keeps the rules on the sheet, with however many lost copies, and whose survivors read the same as the scraps. It has the key's manuscripts, with the same mistakes, the same parents and the same one lost. That's proved for a tree with no more mistakes than the sheet says, and also for any tree whose mistakes all show. One of those is needed, or a scribe might have swapped "had had".
 - **The letters and the lost copy** (src/puzzle.stet). No two manuscripts share a letter. O is the original, and X is the lost copy and no other. One copy is lost on the levels that say so, and none on the rest.
 - **The mistakes** (src/scribe.stet, src/placement.stet and src/stemma.stet). Each has its full effect on its own words, and changes no others. None falls on a word that appears again within two words. The list that the sheet counts and the key numbers has each one once, in the order of the passage.
-- **The lines** (src/scraps.stet). They hold each word of the passage once, in order, and never split a swap.
+- **The lines** (src/scraps.stet). They hold each word of the passage once, in order, and never split a swap. The line number that's worked out for a mistake, for the key and for hint 1, is that of the line that has it (src/captions.stet).
+- **Verse** (src/scraps.stet and src/passage.stet). Each printed line has words from just one line of the poem, and has its number. Those count up from 1. It's a run-on unless it starts that line, and follows a gap just if it starts a later stanza. No scribe moves a word to another line. Finding the lines and stanzas in what you typed is only tested, and so is drawing the numbers, gaps and indents.
+- **A passage is too short for verse just when it's too short for prose** (src/puzzle.stet).
 
 **Proved** of every set:
 - **No two puzzles have the same answer** (src/puzzle_set.stet). For any two, some letter has a different parent. The set has as many puzzles as were asked for, and starts with the given seed.
@@ -69,18 +84,18 @@ Other lookalikes aren't known. No two letters of one script count as the same, s
 3. A lost copy was copied at least twice.
 4. Every way to explain a scrap's text by drops, repeats and swaps includes all its real mistakes.
 
-**Where the proofs stop.** They're about the order of a copy's words, and not about the SVG that shows it. Splitting the passage into those words is only tested. Words that are typed the same are proved to count as the same, but that "The" and "the," do too, and that lookalikes do, is only tested. The proofs would all hold if every passage were refused.
+**Where the proofs stop.** They're about the order of a copy's words, and not about the SVG that shows it. Splitting the passage into those words is only tested. Words that are typed the same are proved to count as the same, but that "The" and "the," do too, and that lookalikes do, is only tested. The proofs would all hold if every passage that's long enough were refused as too repetitive.
 
 **Only tested:**
-- The pages. test/solve.py reads the SVG files of 280 puzzles, solves each sheet by trying every tree, and expects just one answer. It compares that with each scrap's lines, the sheet's counts and blank table, the key's tree, cards and table, and "How we know that X existed".
-- A set's pages. test/sets.py solves every sheet of 28 sets, and compares the answers' rows and all the words on the slips with that. A sheet or a key has to be the single run's, byte for byte, but for its number. An HTML file has to hold just its own pages, after an opening that's the same for every set on that paper.
+- The pages. test/solve.py reads the SVG files of 280 puzzles in prose and 320 in verse, solves each sheet by trying every tree, and expects just one answer. It compares that with each scrap's lines, the sheet's counts and blank table, the key's tree, cards and table, and "How we know that X existed". In verse, the original has to have the typed lines and gaps, and every scrap the same numbers, gaps and run-ons.
+- A set's pages. test/sets.py solves every sheet of 28 sets in prose and 28 in verse, and compares the answers' rows and all the words on the slips with that. A sheet or a key has to be the single run's, byte for byte, but for its number. An HTML file has to hold just its own pages, after an opening that's the same for every set on that paper.
 - That a set tries its seeds in order, skips only those whose answers it has, and is refused when it should be.
-- Where things are drawn. test/layout.py works that out from the SVG files, at every level and on both papers. Each card has to sit on its own branch and no other. No scrap, instruction, table, card, roundel or footer may cover another or leave its page, and nothing may cross a text. The two papers have to show the same things. In a set, each slip has to have dashed lines all around it, and each page of hints has to be full.
-- How a browser draws the scraps. test/browser.py has Chromium draw over 400 sheets, in many scripts, in mixed directions and with invisible direction marks. Each line has to stay on its scrap, and show just its own mistakes.
+- Where things are drawn. test/layout.py works that out from the SVG files, at every level, on both papers, and in prose and verse. Each card has to sit on its own branch and no other. No scrap, instruction, table, card, roundel or footer may cover another or leave its page, and nothing may cross a text. The two papers have to show the same things. In a set, each slip has to have dashed lines all around it, and each page of hints has to be full.
+- How a browser draws the scraps. test/browser.py has Chromium draw over 500 sheets of prose and verse, in many scripts, in mixed directions and with invisible direction marks. Each line has to stay on its scrap, and show just its own mistakes.
 - How a browser draws the title. test/titles.py expects it to be centered, with its last mark at the end that its own words call for.
 - How a browser draws the key's quotations. test/quotes.py gives it words of all lengths in many scripts. A line of several words has to keep three quarters of its natural width, and read in the passage's direction. It also repeats layout.py's checks with the texts' real widths.
 - That a page prints on one sheet. test/printer.py has Chromium print a puzzle of each level on each paper. test/booklets.py has it print the HTML files, and expects each page whole on its own sheet, even a tall one. It also expects every page there to be parsed as its SVG file is, and the first to be drawn the same.
-- That nothing on a sheet but the texts shows who copied whom. Sheets for different trees, with as many lines, are the same once their texts are taken out. The line breaks follow from the texts, and the letters are shuffled.
+- That nothing on a sheet but the texts shows who copied whom. Sheets for different trees, with as many lines, are the same once their texts are taken out. So are sheets in verse where nothing runs on. The line breaks follow from the texts, and the letters are shuffled.
 - That a long enough passage gets a puzzle with the right number of mistakes, and that one that's too short or too repetitive is refused.
 - That saving doesn't overwrite or mix pages, and leaves all of them or none after a kill, a power cut or a failing disk.
 

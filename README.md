@@ -66,25 +66,29 @@ Other lookalikes aren't known. No two letters of one script count as the same, s
 ## How sure the puzzles are
 
 **Proved** of every puzzle that the program makes:
-- **The key's tree fits the scraps' texts, and no other does** (src/answer.stet). Take any tree that keeps the rules on the sheet, with however many lost copies, and whose survivors read the same as the scraps. It has the key's manuscripts, with the same mistakes, the same parents and the same one lost. That's proved for a tree with no more mistakes than the sheet says, and also for any tree whose mistakes all show. One of those is needed, or a scribe might have swapped "had had".
+- **The key's tree fits the scraps' texts, and no other does** (src/answer.stet). Any tree that keeps the sheet's rules and gives the same scraps has the key's manuscripts, mistakes and parents, and the same copy lost. Two of those rules are easy to overlook: a lost copy was copied at least twice, and there are no more mistakes than the sheet says. That count rules out a mistake that nobody could see, such as a swap of "had had".
 - **The letters and the lost copy** (src/puzzle.stet). No two manuscripts share a letter. O is the original, and X is the lost copy and no other. One copy is lost on the levels that say so, and none on the rest.
-- **The mistakes** (src/scribe.stet, src/placement.stet and src/stemma.stet). Each has its full effect on its own words, and changes no others. None falls on a word that appears again within two words. The list that the sheet counts and the key numbers has each one once, in the order of the passage.
-- **The lines** (src/scraps.stet). They hold each word of the passage once, in order, and never split a swap. The line number that's worked out for a mistake, for the key and for hint 1, is that of the line that has it (src/captions.stet).
-- **Verse** (src/scraps.stet and src/passage.stet). Each printed line has words from just one line of the poem, and has its number. Those count up from 1. It's a run-on unless it starts that line, and follows a gap just if it starts a later stanza. No scribe moves a word to another line. Finding the lines and stanzas in what you typed is only tested, and so is drawing the numbers, gaps and indents.
+- **The mistakes** (src/scribe.stet, src/placement.stet and src/stemma.stet). Each has its full effect on its own words, and changes no others. None falls on a word that appears again within two words. The list of mistakes behind the sheet and the key has each one once, in the order of the passage.
+- **The lines** (src/scraps.stet). They hold each word of the passage once, in order, and never split a swap. Each mistake is given the number of the line that it's in (src/captions.stet).
+- **Verse** (src/scraps.stet and src/passage.stet). The poem's lines are numbered from 1. Each printed row has words from just one of them, and is marked as a run-on unless it starts that line. Gaps come between stanzas, and nowhere else. No scribe moves a word to another line.
 - **A passage is too short for verse just when it's too short for prose** (src/puzzle.stet).
 
 **Proved** of every set:
 - **No two puzzles have the same answer** (src/puzzle_set.stet). For any two, some letter has a different parent. The set has as many puzzles as were asked for, and starts with the given seed.
-- **Each puzzle is the one that its seed makes alone** (src/puzzle_set.stet). That's about the tree, the mistakes and the letters. Drawing them alike is only tested.
-- **The parents that are looked up for the answers and for hint 3 are the tree's** (src/puzzle.stet and src/hints.stet). The hint's scrap is the first that wasn't copied from X. Putting them in the right row or on the right slip is only tested, and so is that there's always such a scrap.
+- **Each puzzle is the one that its seed makes alone** (src/puzzle_set.stet). It has the same tree, mistakes and letters.
+- **The answers and hint 3 are given each copy's real parent** (src/puzzle.stet and src/hints.stet). The hint's scrap is the first in the alphabet that wasn't copied from X. It's only tested that there always is one.
 
-**Checked on every run,** with a proof that the checks are enough, and that no puzzle gets past them without keeping these rules (src/stemma.stet, src/readings.stet and src/puzzle.stet):
+**Checked on every run,** with a proof that no puzzle can pass the checks and break these rules (src/stemma.stet, src/readings.stet and src/puzzle.stet):
 1. A copy has all its parent's mistakes, and at least one more.
 2. No mistake arises twice, and any two have a word between them, even on different branches.
 3. A lost copy was copied at least twice.
-4. Every way to explain a scrap's text by drops, repeats and swaps includes all its real mistakes.
+4. Every way to explain a scrap's text by drops, repeats and swaps, with no two on the same word, includes all its real mistakes.
 
-**Where the proofs stop.** They're about the order of a copy's words, and not about the SVG that shows it. Splitting the passage into those words is only tested. Words that are typed the same are proved to count as the same, but that "The" and "the," do too, and that lookalikes do, is only tested. The proofs would all hold if every passage that's long enough were refused as too repetitive.
+**Where the proofs stop:**
+- **Reading the passage.** Finding its words, lines and stanzas is only tested.
+- **Which words are the same.** Words that are typed alike are proved to count as one. It's only tested that "The" and "the," do, and the lookalikes in the table. Any other lookalikes count as different words, so a swap of two could be invisible on paper.
+- **The pages.** The proofs are about the puzzle before it's drawn. All that's printed is only tested, including the key's tree, the rows of answers and the counts on the hints. A browser can also change how a line looks: in Arabic, a range such as 1914-1918 turns around if a mistake leaves it first on its line (see REVIEWS.md).
+- **Getting a puzzle at all.** The proofs would still hold if every passage that's long enough were refused as too repetitive.
 
 **Only tested:**
 - The pages. test/solve.py reads the SVG files of 280 puzzles in prose and 320 in verse, solves each sheet by trying every tree, and expects just one answer. It compares that with each scrap's lines, the sheet's counts and blank table, the key's tree, cards and table, and "How we know that X existed". In verse, the original has to have the typed lines and gaps, and every scrap the same numbers, gaps and run-ons.

@@ -423,3 +423,31 @@ test "a poem that's too short is refused, and nothing is saved" with scenarios {
     expect read_file("out/sheet-1.svg") is none
   })
 }
+
+fn expect_room_for_three(passage: Str) {
+  with_tool(() => {
+    ran = run_command(easy_one, input: "{passage}\n")
+    expect ran.exit_code == 1 and ran.stdout == "" and ran.stderr.contains("room for 3 mistakes")
+  })
+}
+
+// Makes an easy puzzle, and returns the first page of its sheet.
+fn easy_sheet(passage: Str, seed: Int) -> Text {
+  expect run_command("--out out --level easy --seed {seed}", input: "{passage}\n")
+    == CommandResult {
+      stdout: "Saved sheet-1.svg, sheet-2.svg, key-1.svg in out (easy · seed {seed})\n",
+    }
+
+  read_file("out/sheet-1.svg") else panic("it was saved")
+}
+
+test "every manuscript has the Quran's pause marks" with scenarios {
+  passage = "اللَّهُ لَا إِلَٰهَ إِلَّا هُوَ الْحَيُّ الْقَيُّومُ \u{6da} "
+    + "لَا تَأْخُذُهُ سِنَةٌ وَلَا نَوْمٌ \u{6da} "
+    + "لَهُ مَا فِي السَّمَاوَاتِ"
+  with_tool(() => { expect easy_sheet(passage, 8).count("\u{6da}") == 5 * 2 })
+}
+
+test "a lone tatweel or pause mark leaves no room for a mistake" with scenarios {
+  expect_room_for_three("واحد اثنان \u{640} ثلاثة أربعة \u{6da} خمسة ستة")
+}

@@ -207,3 +207,43 @@ test "any text makes a puzzle or is refused" (parts: List<Text>, level: Level, s
 
   expect mistake_count(puzzle) >= level.copies
 }
+
+// Expects that `held` stays whole, and that scribes leave it alone, wherever it stands.
+fn expect_no_mistake_on(held: Str, edit rng: Rng) {
+  for letter in ["w", "و"] {
+    var words = List.filled_by(9, at => "{letter}{at}")
+    place = rng.between(0, words.size)
+    words.insert(place, held)
+    made = make(words.join(" "), :easy, rng.below(1000), rng.sample(Form.all, 1)[0])
+    expect made.words.map(word => word.text) == words
+    expect not made.tree.all_mistakes().any(mistake => mistake.covers(place))
+  }
+
+  expect placement.capacity(passage.split(held)) == 0
+}
+
+// Returns the characters that can be seen, in a general category such as "Nd".
+fn chars_in(category: Str) -> List<Char> {
+  var chars = List<Char>()
+  for range in (unicode.category_ranges(category) else panic("it's a category")).chunks(2) {
+    for code in range[0]..=range[1] { chars.push(Char.of(u32(code)) else continue) }
+  }
+
+  chars.filter(c => not unicode.is_default_ignorable(c))
+}
+
+// These are Arabic's and N'Ko's, and the old forms of Arabic's vowels, with a tatweel or without.
+const tatweels = "\u{640}\u{883}\u{885}\u{7fa}\u{fc5e}\u{fc63}\u{fcf2}\u{fcf4}\u{fe70}\u{fe7f}"
+
+test "no mistake falls on anything without a letter or a digit" (seed: u32) {
+  var rng = random.new(seed)
+  for kind in [chars_in("M"), chars_in("P"), chars_in("S"), tatweels.char_list()] {
+    marks = rng.sample(kind, rng.between(1, 2)).map(c => "{c}").join("")
+    expect_no_mistake_on(marks, edit rng)
+  }
+}
+
+test "a mistake can fall on any letter or digit, whatever marks it has" {
+  word = each("a", "7", "٧", "و", "ʼ", "字", "e\u{301}", "ب\u{640}", "و\u{6da}", "कि")
+  expect placement.capacity(passage.split(word)) == 1
+}

@@ -52,6 +52,11 @@ Each page takes one sheet of paper. One that's taller than the paper is shrunk t
 - `answers-1.svg` and on have a row for each puzzle, with its seed and each copy's parent.
 - `hints-1.svg` and on have three slips to cut out for each puzzle. Hint 1 counts the different mistakes in each line, and hint 2 those in each scrap. Hint 3 says what one scrap was copied from. It's the first in the alphabet that wasn't copied from X.
 
+## Marks, numbers and dashes
+
+These print as typed, and no mistake falls on them, so a passage that has them needs more than the fewest words:
+- **A lone mark** is anything between spaces that has no letter or digit, such as a dash, a symbol or one of the Quran's pause marks. Combining marks and tatweels (ـ) aren't letters here. The digits are 0 to 9 in any script, so a lone ½ or Ⅷ is a mark.
+
 ## Lookalike letters
 
 A swap of Cyrillic "сор" and Latin "cop" wouldn't show, so they count as the same word, and no mistake falls on either if they're within two words. Words still print as typed. In a passage that mixes these scripts, the letters in each column count as one, and so do their forms with the same accent:

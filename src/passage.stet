@@ -147,6 +147,21 @@ fn is_spelled(c: Char) -> Bool {
   (unicode.is_letter(c) or unicode.is_digit(c) or is_accent) and not unicode.is_default_ignorable(c)
 }
 
+fn is_letter_or_digit(c: Char) -> Bool {
+  (unicode.is_letter(c) or unicode.is_digit(c))
+    and not is_tatweel(c)
+    and not unicode.is_default_ignorable(c)
+}
+
+// Unicode calls these letters, but they're strokes that stretch a word, and are used as dashes too.
+// Those from U+FC5E on are old forms of Arabic's vowel marks, on such a stroke or on nothing.
+fn is_tatweel(c: Char) -> Bool {
+  Int(c) is 0x640 | 0x7fa | 0x883..=0x885 | 0xfc5e..=0xfc63 | 0xfcf2..=0xfcf4 | 0xfe70..=0xfe7f
+}
+
+// Whether a reader would count this as one word, as the key would if it went wrong.
+pub fn Word.is_one_word(self) -> Bool { @has(is_letter_or_digit) }
+
 pub fn Word.has_punctuation(self) -> Bool { not @text.char_list().all(c => is_spelled(c)) }
 
 // Whether a mistake in this word could be traced to it. It can't if the word has a twin nearby:
@@ -155,8 +170,7 @@ pub fn is_distinct(words: [Word], at: Size) -> Bool {
   claim if result { has_no_twin(words, at) }
 
   nearby = words[max(at - 2, 0)..min(at + 3, words.size)]
-  words[at].text.char_list().any(c => is_spelled(c))
-    and nearby.count(word => word.id == words[at].id) == 1
+  words[at].is_one_word() and nearby.count(word => word.id == words[at].id) == 1
 }
 
 pub spec fn has_no_twin(words: [Word], at: Int) -> Bool {

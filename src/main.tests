@@ -451,3 +451,12 @@ test "every manuscript has the Quran's pause marks" with scenarios {
 test "a lone tatweel or pause mark leaves no room for a mistake" with scenarios {
   expect_room_for_three("واحد اثنان \u{640} ثلاثة أربعة \u{6da} خمسة ستة")
 }
+
+test "a number with a no-break space is on every manuscript as it was typed" with scenarios {
+  passage = "تضم المكتبة نحو 25\u{a0}000 مخطوط قديم من بلاد المغرب والأندلس"
+  with_tool(() => { expect easy_sheet(passage, 1).count("25\u{a0}000") == 5 })
+}
+
+test "a number with a no-break space leaves no room for a mistake" with scenarios {
+  expect_room_for_three("We keep 25\u{202f}000 old\u{a0}books here")
+}

@@ -42,3 +42,9 @@ test "a quotation's lines keep all its words, whatever they are" (parts: List<Te
     expect caption.quote(0, 0, style).size == lines.size
   }
 }
+
+test "a number with a no-break space stays on one line of a quotation" {
+  number = "25{each("\u{a0}", "\u{202f}")}000"
+  captions = of(puzzles.make("a {number} b c d e f", :easy, 1))
+  expect captions[0].lines(Style { max_width: 1 }).last() == number
+}

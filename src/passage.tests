@@ -16,6 +16,17 @@ test "words keep their capitals and punctuation" {
   expect texts(" \n").is_empty()
 }
 
+test "a no-break space parts words, unless it has a digit on each side" {
+  space = each("\u{a0}", "\u{202f}")
+  (before, after) = each(("1", "a"), ("a", "1"), ("1,", "2"), ("1", "%"), ("1", "½"))
+  expect texts("{space}{before}{space}{after}{space}") == [before, after]
+  expect texts("1{space}{each(" ", "\n", "\u{a0}", "\u{202f}")}2") == ["1", "2"]
+}
+
+test "any other space parts two numbers" {
+  expect texts("25{each(" ", "\t", "\u{2007}", "\u{2009}")}000") == ["25", "000"]
+}
+
 test "what can't be seen isn't a word" {
   expect texts("\u{feff}one \u{200b} two") == ["one", "two"]
 }

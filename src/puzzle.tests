@@ -247,3 +247,14 @@ test "a mistake can fall on any letter or digit, whatever marks it has" {
   word = each("a", "7", "٧", "و", "ʼ", "字", "e\u{301}", "ب\u{640}", "و\u{6da}", "कि")
   expect placement.capacity(passage.split(word)) == 1
 }
+
+test "a number with no-break spaces stays whole, and no mistake falls on it" (seed: u32) {
+  var rng = random.new(seed)
+  digits = rng.sample([chars_in("Nd"), "0123456789".char_list()], 1)[0]
+  var number = "{rng.sample(["", "$", "(", "No."], 1)[0]}{rng.sample(digits, 1)[0]}"
+  for digit in rng.sample(digits, rng.between(1, 3)) {
+    number.add("{rng.sample(["\u{a0}", "\u{202f}"], 1)[0]}{digit}00")
+  }
+
+  expect_no_mistake_on(number + rng.sample(["", ",", "%", "th"], 1)[0], edit rng)
+}

@@ -21,6 +21,7 @@ None.
 15. Every line number on a key or a hint is true of its sheet.
 16. A passage is too short for verse just when it's too short for prose.
 17. Every mistake falls on whole words, and each scrap shows just the mistakes that the key gives it.
+18. The original says what was typed.
 
 ## Other rules
 - The sheet shows the original. Without it nobody could tell which of two word orders is the mistake, and several trees would fit.
@@ -37,7 +38,7 @@ None.
 - A typed line that has only invisible characters has no words, so it's blank.
 - The dotted and the dotless i count as one letter.
 - Capitals and punctuation travel with their word. Scribes keep off punctuated words where they can.
-- No mistake falls on a word that appears again within two words, whatever its capitals and punctuation. A lone mark counts as one of those two words.
+- No mistake falls on a word that appears again within two words, whatever its capitals and punctuation. A lone mark, or a number with no-break spaces, counts as one of those two words.
 - A swap is of two neighboring words. A scribe makes one or two mistakes, and a short passage gets fewer, down to one each.
 - A tree has two to four generations of copies, and two to four copies that nobody copied.
 - A passage is refused as too repetitive after 200 tries that each break rule 3.

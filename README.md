@@ -31,7 +31,7 @@ The exit code is 1 if the passage is too short or too repetitive, 2 for a wrong 
 `--verse` keeps your lines and stanzas, and works with every other option. Without it, they're run together.
 
 - Each line that you typed starts a new line on every manuscript. They're numbered from 1, and the key and the hints use those numbers.
-- A line ends at LF, CRLF or a lone CR. Other whitespace only parts words, so indentation isn't kept.
+- A line ends at LF, CRLF or a lone CR. Other whitespace ends no line, and indentation isn't kept.
 - Any run of blank lines between stanzas leaves one gap, a line high. Those at the start and the end leave none.
 - A line that's too long for a scrap runs on below, at the same word in every copy. What runs on is indented, and has no number.
 
@@ -56,6 +56,7 @@ Each page takes one sheet of paper. One that's taller than the paper is shrunk t
 
 These print as typed, and no mistake falls on them, so a passage that has them needs more than the fewest words:
 - **A lone mark** is anything between spaces that has no letter or digit, such as a dash, a symbol or one of the Quran's pause marks. Combining marks and tatweels (ـ) aren't letters here. The digits are 0 to 9 in any script, so a lone ½ or Ⅷ is a mark.
+- **A number with a no-break space** (U+00A0 or U+202F) between two digits, such as 25 000, stays on one row, on the key too. Anywhere else a no-break space parts words. So does any other space between digits, even a thin one, and in Arabic or Hebrew the halves then run from right to left.
 
 ## Lookalike letters
 

@@ -16,7 +16,7 @@ pub fn follows_line_end(words: [Word], at: Size, form: Form) -> Bool {
   form is :verse and at > 0 and words[at - 1].line != words[at].line
 }
 
-// Splits `text` at whitespace.
+// Splits `text` at whitespace, but not inside a number.
 pub fn split(text: Str) -> List<Word> {
   // The proofs about a puzzle compare ids, so they'd miss a twin that had an id of its own.
   claim every a in result {
@@ -74,9 +74,28 @@ fn typed_lines(text: Str) -> List<Text> {
 
 // What can't be seen, such as a byte-order mark, isn't a word.
 fn visible_words(line: Str) -> List<Text> {
-  unicode.words(without_direction_spans(line))
+  words_in(without_direction_spans(line))
     .filter(word => not word.char_list().all(c => unicode.is_default_ignorable(c)))
-    .map(word => "{word}")
+}
+
+fn words_in(line: Str) -> List<Text> {
+  chars = line.char_list()
+  var spaced = ""
+  for at, c in chars {
+    spaced.push_char(if c.is_space() and not joins_digits(chars, at) { ' ' } else { c })
+  }
+
+  spaced.words().map(word => "{word}")
+}
+
+const no_break_spaces: [Char] = ['\u{a0}', '\u{202f}']
+
+// Whether this is a no-break space that belongs to a number, as in "25 000".
+fn joins_digits(chars: [Char], at: Size) -> Bool {
+  no_break_spaces.has(chars[at])
+    and 0 < at < chars.size - 1
+    and unicode.is_digit(chars[at - 1])
+    and unicode.is_digit(chars[at + 1])
 }
 
 // Leaves out the invisible marks that open and close a stretch of text in one direction. They come
@@ -160,7 +179,9 @@ fn is_tatweel(c: Char) -> Bool {
 }
 
 // Whether a reader would count this as one word, as the key would if it went wrong.
-pub fn Word.is_one_word(self) -> Bool { @has(is_letter_or_digit) }
+pub fn Word.is_one_word(self) -> Bool {
+  @has(is_letter_or_digit) and not @has(c => no_break_spaces.has(c))
+}
 
 pub fn Word.has_punctuation(self) -> Bool { not @text.char_list().all(c => is_spelled(c)) }
 

@@ -460,3 +460,22 @@ test "a number with a no-break space is on every manuscript as it was typed" wit
 test "a number with a no-break space leaves no room for a mistake" with scenarios {
   expect_room_for_three("We keep 25\u{202f}000 old\u{a0}books here")
 }
+
+const nobody = "I’m Nobody! Who are you?\nAre you—Nobody—too?\nThen there’s a pair of us!\n"
+  + "Don’t tell! they’d advertise—you know!\n"
+
+test "no mistake on Dickinson's key has words that a dash joins" with scenarios {
+  with_tool(() => {
+    expect run_command("--out out --verse --level hard --seed 1 --count 1", input: nobody)
+      == CommandResult { stdout: "Saved 1 puzzle in out (hard · verse · seed 1)\n" }
+    page = read_file("out/01-key-1.svg") else panic("it was saved")
+    marked = page.split_text("<tspan ")[1..].map(rest => "{rest.cut_text("</tspan>").0}")
+    expect not marked.is_empty() and not marked.any(words => words.contains("—"))
+  })
+}
+
+test "words that a dash joins leave no room for a mistake" with scenarios {
+  expect_room_for_three(
+    "well-known one—two three—four five—six 1914–1918 seven--eight nine--ten up--down Frog—"
+  )
+}

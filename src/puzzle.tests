@@ -258,3 +258,29 @@ test "a number with no-break spaces stays whole, and no mistake falls on it" (se
 
   expect_no_mistake_on(number + rng.sample(["", ",", "%", "th"], 1)[0], edit rng)
 }
+
+// Returns up to two characters that are neither letters nor digits.
+fn some_marks(edit rng: Rng) -> Text {
+  rng.sample(["“", "!", ",", "—", "-", "\u{301}", "\u{640}"], rng.between(0, 2)).join("")
+}
+
+test "no mistake falls on words that a dash joins" (seed: u32) {
+  var rng = random.new(seed), joined = some_marks(edit rng)
+  for at, letter in rng.sample(
+    [chars_in("Ll"), chars_in("Lu"), chars_in("Nd")],
+    rng.between(2, 3),
+  ) {
+    if at > 0 {
+      joined += rng.sample(["—", "--", "---"], 1)[0] + some_marks(edit rng)
+    }
+
+    joined += "{rng.sample(letter, 1)[0]}{some_marks(edit rng)}"
+  }
+
+  expect_no_mistake_on(joined, edit rng)
+}
+
+test "a hyphen or an en dash makes one word, and so does a dash at its start or end" {
+  word = each("well-known", "up-to-date", "1914–1918", "—Frog", "Frog--”", "—a-b—", "و—\u{640}")
+  expect placement.capacity(passage.split(word)) == 1
+}

@@ -38,7 +38,7 @@ None.
 - A typed line that has only invisible characters has no words, so it's blank.
 - The dotted and the dotless i count as one letter.
 - Capitals and punctuation travel with their word. Scribes keep off punctuated words where they can.
-- No mistake falls on a word that appears again within two words, whatever its capitals and punctuation. A lone mark, or a number with no-break spaces, counts as one of those two words.
+- No mistake falls on a word that appears again within two words, whatever its capitals and punctuation. That goes by what's between spaces, so a lone mark, a number with no-break spaces and words that a dash joins each count as one, and "you" isn't the same as "advertise—you".
 - A swap is of two neighboring words. A scribe makes one or two mistakes, and a short passage gets fewer, down to one each.
 - A tree has two to four generations of copies, and two to four copies that nobody copied.
 - A passage is refused as too repetitive after 200 tries that each break rule 3.

@@ -57,6 +57,7 @@ Each page takes one sheet of paper. One that's taller than the paper is shrunk t
 These print as typed, and no mistake falls on them, so a passage that has them needs more than the fewest words:
 - **A lone mark** is anything between spaces that has no letter or digit, such as a dash, a symbol or one of the Quran's pause marks. Combining marks and tatweels (ـ) aren't letters here. The digits are 0 to 9 in any script, so a lone ½ or Ⅷ is a mark.
 - **A number with a no-break space** (U+00A0 or U+202F) between two digits, such as 25 000, stays on one row, on the key too. Anywhere else a no-break space parts words. So does any other space between digits, even a thin one, and in Arabic or Hebrew the halves then run from right to left.
+- **Words that a dash joins** are anything between spaces that has "—" or "--" with a letter or digit somewhere on each side, such as "advertise—you". A single hyphen, an en dash or any other dash makes one word, which can go wrong whole. A dash at a word's start or end travels with it.
 
 ## Lookalike letters
 

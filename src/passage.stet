@@ -180,7 +180,10 @@ fn is_tatweel(c: Char) -> Bool {
 
 // Whether a reader would count this as one word, as the key would if it went wrong.
 pub fn Word.is_one_word(self) -> Bool {
-  @has(is_letter_or_digit) and not @has(c => no_break_spaces.has(c))
+  inner = unicode.trim_where(@text, c => not is_letter_or_digit(c))
+  not inner.is_empty()
+    and not (inner.contains("—") or inner.contains("--"))
+    and not @has(c => no_break_spaces.has(c))
 }
 
 pub fn Word.has_punctuation(self) -> Bool { not @text.char_list().all(c => is_spelled(c)) }

@@ -479,3 +479,15 @@ test "words that a dash joins leave no room for a mistake" with scenarios {
     "well-known one—two three—four five—six 1914–1918 seven--eight nine--ten up--down Frog—"
   )
 }
+
+// test/signs.py checks how a browser draws these.
+test "a passage in Arabic can have a range of years, or a percentage" with scenarios {
+  passage = each(
+    "الحرب 1914-1918 غيرت وجه العالم كله وأسقطت أربع دول كبرى",
+    "نحو 70% من سطح الأرض تغطيه مياه البحار والمحيطات الواسعة",
+  )
+
+  with_tool(() => {
+    expect easy_sheet(passage, 2).count(passage.words().list()[1]) == 5
+  })
+}

@@ -1,0 +1,136 @@
+#!/usr/bin/env python3
+"""Has Chromium draw passages with numbers and symbols, and checks the place of every character.
+
+browser.py compares the order of a line's words. A browser also reorders the parts of a number, and
+symbols that aren't words, by what comes before them on the line.
+"""
+import html
+import itertools
+import re
+import sys
+import unicodedata
+
+from harness import make_pages, measure, skip_without_chromium
+from solve import readings
+
+# For each row of text, this gives its words, and then each character that can be seen, from left to
+# right, with the position of its word.
+MEASURE = r"""
+function measure(row) {
+  const words = [...row.textContent.matchAll(/[^ ]+/g)];
+  const characters = words.flatMap((word, at) => [...new Intl.Segmenter().segment(word[0])]
+    .filter(({ segment }) => /[^\p{M}\p{Cf}]/u.test(segment))
+    .map(({ segment, index }) => ({ at, segment, box: row.getExtentOfChar(word.index + index) })));
+  characters.sort((a, b) => a.box.x - b.box.x + (a.box.width - b.box.width) / 2);
+  return {
+    words: words.map(word => word[0].replace(/\p{Bidi_Control}/gu, "")),
+    drawn: characters.map(({ at, segment }) => [at, segment]),
+  };
+}
+
+const rows = (within, selector) => [...within.querySelectorAll(selector)].map(measure);
+document.body.textContent = JSON.stringify([...document.querySelectorAll("section")].map(puzzle => ({
+  typed: rows(puzzle, ".typed text"),
+  manuscripts: [...puzzle.querySelectorAll(".manuscript")].map(scrap =>
+    rows(scrap, "text[font-size='16']")),
+  quotations: rows(puzzle, ".mistake text:nth-of-type(n + 2), .row text:nth-of-type(n + 3)"),
+})));
+"""
+
+EXAMPLES = [
+    ("الحرب 1914-1918 غيرت وجه العالم كله وأسقطت أربع دول كبرى", "easy", 2),
+    ("نحو 70% من سطح الأرض تغطيه مياه البحار والمحيطات الواسعة", "easy", 2),
+    ("تضم المكتبة نحو 25\u00a0000 مخطوط قديم من بلاد المغرب والأندلس", "easy", 1),
+]
+
+
+def draw(passage, level, seed, *options):
+    """Returns a puzzle's pages, and its passage as it was typed, with no line broken."""
+    pages = "".join(itertools.chain(*make_pages(passage, level, seed, *options)))
+    direction = re.search(r'font-size="16" \S+ direction="(\w+)"', pages)[1]
+    lines = passage.splitlines() if "--verse" in options else [passage]
+    typed = "".join(
+        f"<text direction={direction}>{html.escape(' '.join(re.findall('[^ ]+', line)))}</text>"
+        for line in lines
+    )
+    return f"<section>{pages}<svg class=typed>{typed}</svg></section>"
+
+
+def pieces(row):
+    """Returns each stretch of a row that comes from one word, from left to right."""
+    return [
+        (at, [character for _, character in stretch])
+        for at, stretch in itertools.groupby(row["drawn"], key=lambda each: each[0])
+    ]
+
+
+def with_mistakes(model, mistakes):
+    """Returns what a visitor should see: the original's row, with just these mistakes in it."""
+    shown = pieces(model)
+    for at, verb in mistakes:
+        wrong = [at, at + 1] if verb == "swapped" else [at]
+        places = [place for place, (word, _) in enumerate(shown) if word in wrong]
+        first, end = places[0], places[-1] + 1
+        if end - first != len(wrong):
+            return "a row whose mistakes are on words that are drawn whole, and side by side"
+        shown[first:end] = shown[first:end][::-1] * {"dropped": 0, "swapped": 1, "repeated": 2}[verb]
+    return [character for _, stretch in shown for character in stretch]
+
+
+def is_of_number(character):
+    kind = unicodedata.category(character[0])
+    return kind in ("Nd", "Sc", "Sm", "Pd") or unicodedata.bidirectional(character[0]) == "ET"
+
+
+def numbers(rows):
+    """Yields each word that has a number, with its digits and signs from left to right."""
+    for row in rows:
+        for at, word in enumerate(row["words"]):
+            if re.search(r"\d", word):
+                yield word, [each for of, each in row["drawn"] if of == at and is_of_number(each)]
+
+
+def runs_one_way(passage):
+    kinds = set(map(unicodedata.bidirectional, passage))
+    return "L" not in kinds or not kinds & {"R", "AL", "AN"}
+
+
+def problems(passage, typed, manuscripts, quotations):
+    original, *scraps = manuscripts
+    assert original and quotations, "its rows were found"
+    typed_words, words = ([word for row in rows for word in row["words"]] for rows in (typed, original))
+    if words != typed_words:
+        yield f"the original has {words}"
+
+    for scrap in scraps:
+        for model, row in zip(original, scrap, strict=True):
+            [mistakes] = readings(model["words"], row["words"])
+            expected, seen = with_mistakes(model, mistakes), [each for _, each in row["drawn"]]
+            if seen != expected:
+                yield f"{row['words']} is drawn as {seen}, and not as {expected}"
+
+    # A row can end among words that run the other way, and then the rest of them are set apart.
+    looks = dict(numbers(original))
+    for word, look in numbers(quotations + (typed if runs_one_way(passage) else [])):
+        if look != looks[word]:
+            yield f"{word!r} is {looks[word]} on the original, but {look} on the key or as typed"
+
+
+def check(cases):
+    drawn = measure([draw(*case) for case in cases], MEASURE)
+    return [
+        f"--level {level} --seed {seed} {' '.join(options)}: {passage!r}\n{problem}"
+        for (passage, level, seed, *options), puzzle in zip(cases, drawn, strict=True)
+        if (problem := next(problems(passage, **puzzle), None))
+    ]
+
+
+def main():
+    skip_without_chromium()
+    cases = EXAMPLES
+    if failures := check(cases):
+        sys.exit(f"{failures[0]}\n{len(failures)} of {len(cases)} puzzles are drawn wrong")
+
+
+if __name__ == "__main__":
+    main()

@@ -6,35 +6,39 @@ symbols that aren't words, by what comes before them on the line.
 """
 import html
 import itertools
+import random
 import re
 import sys
 import unicodedata
 
+from browser import ARABIC, ARABIC_DIGITS, DIGITS, HEBREW, LATIN, spell
 from harness import make_pages, measure, skip_without_chromium
-from solve import readings
+from solve import LEVELS, readings
 
 # For each row of text, this gives its words, and then each character that can be seen, from left to
 # right, with the position of its word.
 MEASURE = r"""
 function measure(row) {
   const words = [...row.textContent.matchAll(/[^ ]+/g)];
-  const characters = words.flatMap((word, at) => [...new Intl.Segmenter().segment(word[0])]
-    .filter(({ segment }) => /[^\p{M}\p{Cf}]/u.test(segment))
-    .map(({ segment, index }) => ({ at, segment, box: row.getExtentOfChar(word.index + index) })));
-  characters.sort((a, b) => a.box.x - b.box.x + (a.box.width - b.box.width) / 2);
+  const characters = words.flatMap((word, at) =>
+    [...word[0].matchAll(/\p{RI}{2}|[^\p{M}\p{Cf}]/gu)].map(found => {
+      const box = row.getExtentOfChar(word.index + found.index);
+      return { at, text: found[0], x: box.x + box.width / 2 };
+    }));
   return {
     words: words.map(word => word[0].replace(/\p{Bidi_Control}/gu, "")),
-    drawn: characters.map(({ at, segment }) => [at, segment]),
+    drawn: characters.sort((a, b) => a.x - b.x).map(({ at, text }) => [at, text]),
   };
 }
 
 const rows = (within, selector) => [...within.querySelectorAll(selector)].map(measure);
-document.body.textContent = JSON.stringify([...document.querySelectorAll("section")].map(puzzle => ({
-  typed: rows(puzzle, ".typed text"),
-  manuscripts: [...puzzle.querySelectorAll(".manuscript")].map(scrap =>
+document.body.textContent = JSON.stringify([...document.querySelectorAll("section")].map(pages => ({
+  typed: rows(pages, ".typed text"),
+  manuscripts: [...pages.querySelectorAll(".manuscript")].map(scrap =>
     rows(scrap, "text[font-size='16']")),
-  quotations: rows(puzzle, ".mistake text:nth-of-type(n + 2), .row text:nth-of-type(n + 3)"),
+  quotations: rows(pages, ".mistake text:nth-of-type(n + 2), .row text:nth-of-type(n + 3)"),
 })));
+document.documentElement.hidden = true;  // Laying out so long an answer would take minutes.
 """
 
 EXAMPLES = [
@@ -42,6 +46,50 @@ EXAMPLES = [
     ("نحو 70% من سطح الأرض تغطيه مياه البحار والمحيطات الواسعة", "easy", 2),
     ("تضم المكتبة نحو 25\u00a0000 مخطوط قديم من بلاد المغرب والأندلس", "easy", 1),
 ]
+
+PERSIAN_DIGITS, THAANA, NKO = "۰۱۲۳۴۵۶۷۸۹", "ހށނރބޅކއވމ", "ߊߋߌߍߎߏߐߑߒߓ"
+CHARACTERS = list(map(chr, range(0x20000)))
+SIGNS = [c for c in CHARACTERS if unicodedata.bidirectional(c) in ("ES", "ET", "CS") and c.strip()]
+MARKS = ["—", "،", "؟", "\u0640", "\u06da", "\u06de", "׃", "%", "😀"]
+NUMBERS = (
+    "{n} {n}{sign} {sign}{n} {n}{sign}{m} {n}-{m} {n}–{m} {n}.{m} {n}\u00a0{m} {n}\u202f{m}% {n}% "
+    "({n}%) {n}٪، ${n} -{n}° {n}-{word} ${n}{word} {word}{n}+ {n}%\u200f"
+).split(" ")
+
+# The first alphabet is the passage's own. In the first four, no word runs the other way.
+MIXTURES = [[ARABIC], [HEBREW], [ARABIC, HEBREW], [THAANA, NKO], [ARABIC, LATIN], [HEBREW, LATIN]]
+MIXTURES += [[LATIN, ARABIC], [LATIN, HEBREW]]
+
+
+def passage_with(oddities, alphabets, rng):
+    """Returns different words, among many oddities that are made from these patterns."""
+    # Scribes keep off punctuated words where they can, and long words break a quotation's rows.
+    comma, length = rng.choice(["", ","]), rng.choice([1, 1, 4])
+    patterns = rng.choices(oddities, k=16) + ["{word}" + comma] * 16
+    rng.shuffle(patterns)
+
+    words = []
+    for number, pattern in enumerate(patterns, 10):
+        digits = rng.choice([DIGITS, DIGITS, PERSIAN_DIGITS, ARABIC_DIGITS])
+        words.append(pattern.format(
+            word=spell(number, rng.choice(alphabets)) * length,
+            n=spell(number, digits),
+            m=spell(number + 50, rng.choice([digits, digits, DIGITS])),
+            sign=rng.choice(SIGNS),
+        ))
+
+    # The last words leave room for every level's mistakes, and settle the passage's direction.
+    return words + [spell(number, alphabets[0]) + "," for number in range(50, 76)]
+
+
+def cases_of(passages, rng):
+    """Yields the passages at each level in turn, with every third in verse."""
+    for seed, words in enumerate(passages):
+        if seed % 3:
+            yield " ".join(words), LEVELS[seed % 4], seed
+        else:
+            poem = "".join(word + rng.choice("  \n") for word in words)
+            yield poem, LEVELS[seed % 4], seed, "--verse"
 
 
 def draw(passage, level, seed, *options):
@@ -127,7 +175,13 @@ def check(cases):
 
 def main():
     skip_without_chromium()
-    cases = EXAMPLES
+    rng = random.Random(1)
+    passages = [
+        passage_with(NUMBERS + rng.sample(MARKS, 3), alphabets, rng)
+        for alphabets in MIXTURES
+        for _ in range(25)
+    ]
+    cases = EXAMPLES + list(cases_of(passages, rng))
     if failures := check(cases):
         sys.exit(f"{failures[0]}\n{len(failures)} of {len(cases)} puzzles are drawn wrong")
 

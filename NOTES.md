@@ -22,6 +22,7 @@ None.
 16. A passage is too short for verse just when it's too short for prose.
 17. Every mistake falls on whole words, and each scrap shows just the mistakes that the key gives it.
 18. The original says what was typed.
+19. A number, with its signs, looks the same on every manuscript that has it, and in the key's quotations.
 
 ## Other rules
 - The sheet shows the original. Without it nobody could tell which of two word orders is the mistake, and several trees would fit.
@@ -45,6 +46,7 @@ None.
 - A passage is set from right to left if more of its words run that way than the other. So is the title, by its own words.
 - No mistake falls on a word that runs the other way from its passage, on the numbers that follow it or on the next word, since it could reorder the printed line. In such a passage none falls on a word with a bracket either, so it needs more than the fewest words.
 - Invisible marks that force the direction of a stretch of text (U+202A to U+202E, and U+2066 to U+2069) are left out. One that stands for a single letter (U+200E or U+200F) stays on its word, and counts as such a letter.
+- In a right-to-left passage, a number with signs looks as it does after the last letter that was typed before it. In verse that has to be on its own line, and in prose it needn't. Where a row would draw it another way, an invisible mark (U+061C or U+200F) goes in front of it, and comes along if the text is copied out of the page.
 - A line in a script that Times lacks, such as Armenian or Tamil, is stretched or squeezed to the width that was allowed for it. A line of unusually wide letters or symbols is squeezed to fit.
 - A line of a quotation on the key keeps at least three quarters of its natural width, unless it has just one word. A long quotation takes more lines, on a taller card or row, but the rows of the sheet's blank table stay alike.
 - The key's tree starts on its second page if it doesn't fit below the heading.

@@ -1,6 +1,7 @@
 // How the key names a mistake.
 import markup
 import unicode/wrapping
+import ./bidi { Placed }
 import ./passage
 import ./puzzle { Puzzle }
 import ./scraps
@@ -13,9 +14,10 @@ pub data Caption {
   mistake: Mistake,
   number: Int,  // Mistakes are numbered in the order of the passage.
   line: Int,
-  before: Text,  // The word on each side, with its space, since "the" alone would say little.
-  changed: Text,
-  after: Text,
+  // The word on each side, if it has one, since "the" alone would say little.
+  before: List<Placed>,
+  changed: List<Placed>,
+  after: List<Placed>,
   is_right_to_left: Bool,
 }
 
@@ -23,22 +25,23 @@ pub fn of(puzzle: Puzzle) -> List<Caption> {
   claim every caption in result { names_its_line(caption, scraps.break_lines(puzzle)) }
 
   lines = scraps.break_lines(puzzle)
+  words = passage.placed(puzzle.words, puzzle.form)
   var captions = List<Caption>()
   for index, mistake in puzzle.tree.all_mistakes() {
     invariant every caption in captions { names_its_line(caption, lines) }
 
-    first = puzzle.words[mistake.at].text
+    first = words[mistake.at]
     captions.push(Caption {
       mistake,
       number: index + 1,
       line: scraps.line_number(lines, mistake.at),
-      before: puzzle.words.get(mistake.at - 1).map(word => "{word.text} ") else "",
+      before: words[..mistake.at].last_items(1),
       changed: match mistake.kind {
-        :drop => first
-        :repeat => "{first} {first}"
-        :swap => "{puzzle.words[mistake.at + 1].text} {first}"
+        :drop => [first]
+        :repeat => [first, first]
+        :swap => [words[mistake.at + 1], first]
       },
-      after: puzzle.words.get(mistake.end()).map(word => " {word.text}") else "",
+      after: words[mistake.end()..].first_items(1),
       is_right_to_left: passage.is_right_to_left(puzzle.words),
     })
   }
@@ -57,10 +60,12 @@ spec fn names_its_line(caption: Caption, lines: [scraps.Line]) -> Bool {
 
 pub fn Caption.label(self) -> Text { "{@number} · {@mistake.kind.verb}" }
 
+fn Caption.words(self) -> List<Placed> { @before + @changed + @after }
+
 // Breaks the quotation into lines that can still be read when they're squeezed to the style's
 // width.
 fn Caption.lines(self, style: Style) -> List<Text> {
-  words = @before + @changed + @after
+  words = @words().map(word => word.text).join(" ")
   wrapping.at_spaces(words, F64(style.max_width), part => F64(svg.least_width(part, style.size)))
 }
 
@@ -71,23 +76,26 @@ pub fn Caption.extra_height(self, style: Style) -> Int { (@lines(style).size - 1
 pub fn Caption.quote(self, x: Int, y: Int, style: Style) -> List<Html> {
   var shapes = List<Html>(), start = 0
   for row, line in @lines(style) {
+    words = bidi.row(@words()[start..start + line.words().count()])
     min_width = svg.least_width(line, style.size)
     line_style = Style { ..style, is_right_to_left: @is_right_to_left, min_width }
-    shapes.push(svg.marked_text(x, y + row * leading, @marked(line, start), line, line_style))
-    start += line.size + 1
+    shapes.push(svg.marked_text(x, y + row * leading, @marked(words, start), line, line_style))
+    start += words.size
   }
 
   shapes
 }
 
-// Marks in red whatever `line` has of the mistake, and strikes out a dropped word. The line begins
-// at byte `start` of the quotation.
-fn Caption.marked(self, line: Str, start: Int) -> Html {
+// Marks in red whatever a line has of the mistake, and strikes out a dropped word. The line begins
+// at word `start` of the quotation.
+fn Caption.marked(self, line: [Text], start: Int) -> Html {
   from = max(@before.size - start, 0)
   to = min(@before.size + @changed.size - start, line.size)
-  if from >= to { return "{line}" }
+  if from >= to { return "{line.join(" ")}" }
 
   decoration: Literal = if @mistake.kind is :drop { "line-through" } else { "underline" }
-  changed: Html = "<tspan fill='{svg.red}' text-decoration='{decoration}'>{line[from..to]}</tspan>"
-  "{line[..from]}{changed}{line[to..]}"
+  before = line[..from].map(word => "{word} ").join("")
+  changed = line[from..to].join(" ")
+  after = line[to..].map(word => " {word}").join("")
+  "{before}<tspan fill='{svg.red}' text-decoration='{decoration}'>{changed}</tspan>{after}"
 }

@@ -1,11 +1,15 @@
 import ./puzzle as puzzles
 
+fn joined(words: [Placed]) -> Text { words.map(word => word.text).join(" ") }
+fn placed(text: Str) -> List<Placed> { passage.placed(passage.split(text), :prose) }
+
 test "a caption quotes the mistake between its neighbors" (seed: u32) {
   // Seven words leave just one place for each of four mistakes, and none for a swap.
   captions = of(puzzles.make("a b c d e f g", :easy, seed))
-  expect captions.map(each => "{each.number}/{each.line}:{each.before}_{each.after}")
-    == ["1/1:_ b", "2/1:b _ d", "3/1:d _ f", "4/1:f _"]
-  expect captions[1].changed == if captions[1].mistake.kind is :drop { "c" } else { "c c" }
+  expect captions.map(
+    each => "{each.number}/{each.line}:{joined(each.before)}_{joined(each.after)}"
+  ) == ["1/1:_b", "2/1:b_d", "3/1:d_f", "4/1:f_"]
+  expect joined(captions[1].changed) == if captions[1].mistake.kind is :drop { "c" } else { "c c" }
 }
 
 test "in verse, a caption has the poem's line, whatever runs on" (seed: u32) {
@@ -18,9 +22,9 @@ test "a quotation that takes two lines is marked on both" {
     mistake: Mistake { kind: :swap, at: 1 },
     number: 1,
     line: 1,
-    before: "naïve ",
-    changed: "mole vole",
-    after: " tale",
+    before: placed("naïve"),
+    changed: placed("mole vole"),
+    after: placed("tale"),
     is_right_to_left: false,
   }
 
@@ -38,7 +42,7 @@ test "a quotation's lines keep all its words, whatever they are" (parts: List<Te
   style = Style { max_width: width }
   for caption in of(made) {
     lines = caption.lines(style)
-    expect lines.join(" ") == caption.before + caption.changed + caption.after
+    expect lines.join(" ") == joined(caption.before + caption.changed + caption.after)
     expect caption.quote(0, 0, style).size == lines.size
   }
 }

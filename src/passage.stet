@@ -1,5 +1,6 @@
 // The passage that the librarian enters, as a row of words.
 import unicode
+import ./bidi { Placed, runs_left_to_right, runs_right_to_left }
 
 pub data Word {
   text: Text,   // As it was entered, with its capitals and punctuation.
@@ -209,6 +210,24 @@ pub fn is_right_to_left(words: [Word]) -> Bool {
     > words.count(word => word.has(runs_left_to_right))
 }
 
+// Returns each word with the context that it was typed in, which it keeps wherever a scribe or a
+// line break puts it. A line of verse starts afresh. In a left-to-right passage, `are_steady` is
+// enough.
+pub fn placed(words: [Word], form: Form) -> List<Placed> {
+  if not is_right_to_left(words) {
+    return words.map(word => Placed { text: word.text, context: :left_to_right })
+  }
+
+  var placed_words = List<Placed>(), context = bidi.at_row_start
+  for at, word in words {
+    if follows_line_end(words, at, form) { context = bidi.at_row_start }
+    placed_words.push(Placed { text: word.text, context })
+    context = bidi.context_after(word.text, context)
+  }
+
+  placed_words
+}
+
 // Returns, for each word, whether it can go wrong without moving any other word in print.
 //
 // A browser draws foreign words, which run against their line, as one block with any numbers that
@@ -234,25 +253,10 @@ fn is_bracket(c: Char) -> Bool {
   unicode.category(c) is :open_punctuation | :close_punctuation
 }
 
-// These are invisible, and a browser treats each as a letter that runs that way.
-const left_to_right_mark: Char = '\u{200e}'
-const right_to_left_mark: Char = '\u{200f}'
-
 fn runs_against(c: Char, is_line_right_to_left: Bool) -> Bool {
   if is_line_right_to_left {
-    runs_left_to_right(c) or c == left_to_right_mark
+    runs_left_to_right(c) or c == bidi.left_to_right_mark
   } else {
-    runs_right_to_left(c) or c == right_to_left_mark
+    runs_right_to_left(c) or c == bidi.right_to_left_mark
   }
-}
-
-fn runs_left_to_right(c: Char) -> Bool {
-  is_shared = unicode.script(c) is :common | :inherited
-  (unicode.is_letter(c) or not is_shared) and not runs_right_to_left(c)
-}
-
-// Unicode keeps these ranges for right-to-left scripts, including any that it has yet to add.
-fn runs_right_to_left(c: Char) -> Bool {
-  Int(c) is 0x590..=0x8ff | 0xfb1d..=0xfdff | 0xfe70..=0xfefc | 0x10800..=0x10fff
-    | 0x1e800..=0x1efff
 }

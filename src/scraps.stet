@@ -1,6 +1,7 @@
 // Draws the manuscripts. Scribes copy line for line, so a visitor can compare a line at a time.
 import markup
 import random { Rng }
+import ./bidi
 import ./passage
 import ./puzzle { Puzzle }
 import ./scribe { Mistake }
@@ -168,6 +169,7 @@ pub fn draw(puzzle: Puzzle, lines: [Line], at: Size) -> Block {
   }))
 
   is_right_to_left = passage.is_right_to_left(puzzle.words)
+  words = passage.placed(puzzle.words, puzzle.form)
   number_style = Style { size: 10, color: svg.faded_ink, anchor: :end }
   var y = padding + text_size
   for line in lines {
@@ -178,10 +180,9 @@ pub fn draw(puzzle: Puzzle, lines: [Line], at: Size) -> Block {
 
     x = if is_right_to_left { text_left + line.room() } else { text_left + line.indent() }
     text_style = Style { size: text_size, is_right_to_left, max_width: line.room() }
-    shapes.push(
-      svg.text(x, y, wording(puzzle, puzzle.tree.manuscripts[at].mistakes, line), text_style)
-    )
-
+    copied = scribe.transcribe(puzzle.tree.manuscripts[at].mistakes, line.from, line.to)
+    row = bidi.row(copied.map(position => words[position]))
+    shapes.push(svg.text(x, y, row.join(" "), text_style))
     y += leading
   }
 

@@ -45,6 +45,7 @@ None.
 - A passage is refused as too repetitive after 200 tries that each break rule 3.
 - A passage is set from right to left if more of its words run that way than the other. So is the title, by its own words.
 - No mistake falls on a word that runs the other way from its passage, on the numbers that follow it or on the next word, since it could reorder the printed line. In such a passage none falls on a word with a bracket either, so it needs more than the fewest words.
+- If such words start or end with a number whose signs are drawn with them, as in "says ٧٠٪ خصم", no mistake falls on the word beside it either, since the key would quote the number alone.
 - Invisible marks that force the direction of a stretch of text (U+202A to U+202E, and U+2066 to U+2069) are left out. One that stands for a single letter (U+200E or U+200F) stays on its word, and counts as such a letter.
 - In a right-to-left passage, a number with signs looks as it does after the last letter that was typed before it. In verse that has to be on its own line, and in prose it needn't. Where a row would draw it another way, an invisible mark (U+061C or U+200F) goes in front of it, and comes along if the text is copied out of the page.
 - A line in a script that Times lacks, such as Armenian or Tamil, is stretched or squeezed to the width that was allowed for it. A line of unusually wide letters or symbols is squeezed to fit.

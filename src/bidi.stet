@@ -63,6 +63,11 @@ fn turns_after_arabic(word: Str) -> Bool {
   false
 }
 
+// Whether this can be one of a number's signs.
+pub fn is_sign(c: Char) -> Bool {
+  class(c) is :unit or unicode.category(c) is :math_symbol | :currency_symbol | :dash_punctuation
+}
+
 // Unicode keeps these ranges for right-to-left scripts, including any that it has yet to add.
 pub fn runs_right_to_left(c: Char) -> Bool {
   Int(c) is 0x590..=0x8ff | 0xfb1d..=0xfdff | 0xfe70..=0xfefc | 0x10800..=0x10fff

@@ -234,17 +234,49 @@ pub fn placed(words: [Word], form: Form) -> List<Placed> {
 // follow. In Hebrew, "Windows 95" and "95 Windows" look the same, and "Windows או Linux" without
 // its middle word looks swapped too. So the block has to stay as it is, and so does the word that
 // ends it. So do brackets, since one that's paired outside a block splits it.
+//
+// The key quotes a mistake's neighbors. So if a number at either end of a block would have its
+// signs drawn differently without the block, the word beside it has to stay too.
 pub fn are_steady(words: [Word]) -> List<Bool> {
   is_line_right_to_left = is_right_to_left(words)
   is_foreign = words.map(word => word.has(c => runs_against(c, is_line_right_to_left)))
   has_blocks = is_foreign.has(true)
   var steady = List<Bool>(), follows_block = false
+  var needs_block = List<Bool>()
   for at, word in words {
     steady.push(not (is_foreign[at] or follows_block or (has_blocks and word.has(is_bracket))))
+    goes_on = at + 1 < words.size and (is_foreign[at + 1] or words[at + 1].may_extend_block())
+    needs_block.push(
+      (follows_block and word.starts_with_signed_number())
+        or (is_foreign[at] and goes_on and word.ends_with_signed_number())
+    )
+
     follows_block = is_foreign[at] or (follows_block and not word.has(unicode.is_letter))
   }
 
-  steady
+  List.filled_by(
+    words.size,
+    at => steady[at] and needs_block.get(at - 1) != true and needs_block.get(at + 1) != true,
+  )
+}
+
+fn Word.before_letters(self) -> List<Char> {
+  unicode.split_prefix_where(@text, c => not unicode.is_letter(c)).0.char_list()
+}
+
+fn Word.may_extend_block(self) -> Bool {
+  not @has(unicode.is_letter) or @before_letters().any(unicode.is_digit)
+}
+
+fn Word.starts_with_signed_number(self) -> Bool {
+  @before_letters().any(unicode.is_digit) and @before_letters().any(bidi.is_sign)
+}
+
+fn Word.ends_with_signed_number(self) -> Bool {
+  (start, end) = unicode.split_suffix_where(@text, c => not is_letter_or_digit(c))
+  start.char_list().last() is some(last)
+    and unicode.is_digit(last)
+    and end.char_list().any(bidi.is_sign)
 }
 
 fn Word.has(self, is_wanted: fn(Char) -> Bool) -> Bool { @text.char_list().any(is_wanted) }

@@ -116,6 +116,18 @@ test "a foreign word holds the numbers after it in place, and the next word too"
   expect steady_words("في سنة ١٩٤٨ أو 1949 فقط") == "في سنة ١٩٤٨ أو 1949 فقط"
 }
 
+test "the key can't quote a number whose signs are drawn with a foreign word" {
+  expect steady_words("the sign says ٧٠٪ خصم on it") == "the sign _ _ _ _ it"
+  expect steady_words("a loan of قرض $5bn was made") == "a loan of _ _ _ made"
+  expect steady_words("יש לי כאן iPhone8+ Pro חדש מאוד") == "יש לי _ _ _ _ מאוד"
+}
+
+test "it can quote one whose signs don't depend on that" {
+  expect steady_words("the sign says ٧٠٪ on it") == "the sign says _ _ it"
+  expect steady_words("see the תהלים 23rd psalm here") == "see the _ _ psalm here"
+  expect steady_words("יש לי כאן COVID-19, Delta חדש מאוד") == "יש לי כאן _ _ _ מאוד"
+}
+
 test "brackets are held in place only in a passage that runs both ways" {
   // A second "ch)" would pair with the first bracket, and split the block that it's in.
   expect steady_words("cb تت 23 (تج 25. (cg ch) ci and so on") == "cb _ _ _ _ _ _ ci and so on"

@@ -491,3 +491,8 @@ test "a passage in Arabic can have a range of years, or a percentage" with scena
     expect easy_sheet(passage, 2).count(passage.words().list()[1]) == 5
   })
 }
+
+test "a passage in Hebrew can have a flag near a number" with scenarios {
+  passage = "מדינת ישראל 🇮🇱 בת 78 וכולנו חוגגים יחד ברחובות העיר"
+  with_tool(() => { expect easy_sheet(passage, 8).count("🇮🇱") == 5 })
+}

@@ -45,6 +45,8 @@ EXAMPLES = [
     ("الحرب 1914-1918 غيرت وجه العالم كله وأسقطت أربع دول كبرى", "easy", 2),
     ("نحو 70% من سطح الأرض تغطيه مياه البحار والمحيطات الواسعة", "easy", 2),
     ("تضم المكتبة نحو 25\u00a0000 مخطوط قديم من بلاد المغرب والأندلس", "easy", 1),
+    ("מדינת ישראל 🇮🇱 בת 78 וכולנו חוגגים יחד ברחובות העיר", "easy", 8),
+    ("מדינת ישראל Ⓐ בת 78 וכולנו חוגגים יחד ברחובות העיר", "easy", 8),
 ]
 
 PERSIAN_DIGITS, THAANA, NKO = "۰۱۲۳۴۵۶۷۸۹", "ހށނރބޅކއވމ", "ߊߋߌߍߎߏߐߑߒߓ"

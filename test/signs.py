@@ -57,10 +57,19 @@ NUMBERS = (
     "{n} {n}{sign} {sign}{n} {n}{sign}{m} {n}-{m} {n}–{m} {n}.{m} {n}\u00a0{m} {n}\u202f{m}% {n}% "
     "({n}%) {n}٪، ${n} -{n}° {n}-{word} ${n}{word} {word}{n}+ {n}%\u200f"
 ).split(" ")
+SYMBOLS = (
+    "{s} {s} {s} {s}, {s}{t} ({s}) ({s} {s}) {s}({t} {word}{s} {s}{word} {s}{word}{t} {s}{n} {n}{s} "
+    "({s}){n} {n} {n} {n}% -{n} ({word} {word}) {n}{word} —"
+).split(" ")
 
 # The first alphabet is the passage's own. In the first four, no word runs the other way.
 MIXTURES = [[ARABIC], [HEBREW], [ARABIC, HEBREW], [THAANA, NKO], [ARABIC, LATIN], [HEBREW, LATIN]]
 MIXTURES += [[LATIN, ARABIC], [LATIN, HEBREW]]
+
+
+def padding(alphabet):
+    """Returns words that leave room for every level's mistakes, and settle the direction."""
+    return [spell(number, alphabet) + "," for number in range(50, 76)]
 
 
 def passage_with(oddities, alphabets, rng):
@@ -78,10 +87,31 @@ def passage_with(oddities, alphabets, rng):
             n=spell(number, digits),
             m=spell(number + 50, rng.choice([digits, digits, DIGITS])),
             sign=rng.choice(SIGNS),
+            s=rng.choice(["🇮🇱", "Ⓐ", "🅰\ufe0f"]),
+            t=rng.choice(["🇺🇸", "😀", "⍺"]),
         ))
 
-    # The last words leave room for every level's mistakes, and settle the passage's direction.
-    return words + [spell(number, alphabets[0]) + "," for number in range(50, 76)]
+    return words + padding(alphabets[0])
+
+
+def odd_characters():
+    """Returns a character from each end of each range of like symbols, marks and modifiers."""
+    def kind(c):
+        return unicodedata.category(c), unicodedata.bidirectional(c)
+
+    ranges = [list(alike) for _, alike in itertools.groupby(CHARACTERS, kind)]
+    ends = sorted({c for alike in ranges for c in (alike[0], alike[-1])})
+    return [c for c in ends if re.match("[PS]|N[lo]|Lm", unicodedata.category(c))]
+
+
+def cases_around(characters, before, own):
+    """Yields passages in which a scribe may drop the word between each character and a number."""
+    for seed in range(0, len(characters), 7):
+        words = [
+            f"{spell(number, before)}, {c} {spell(number + 10, own)} {number}\u00a0000%"
+            for number, c in enumerate(characters[seed : seed + 7], 10)
+        ]
+        yield " ".join(words + padding(own)), "expert", seed
 
 
 def cases_of(passages, rng):
@@ -179,11 +209,14 @@ def main():
     skip_without_chromium()
     rng = random.Random(1)
     passages = [
-        passage_with(NUMBERS + rng.sample(MARKS, 3), alphabets, rng)
+        passage_with(oddities + rng.sample(MARKS, 3), alphabets, rng)
+        for oddities in (NUMBERS, SYMBOLS)
         for alphabets in MIXTURES
         for _ in range(25)
     ]
-    cases = EXAMPLES + list(cases_of(passages, rng))
+    odd = odd_characters()
+    cases = [*EXAMPLES, *cases_of(passages, rng), *cases_around(odd, ARABIC, ARABIC)]
+    cases += cases_around(list(filter(str.isalpha, odd)), HEBREW, LATIN)
     if failures := check(cases):
         sys.exit(f"{failures[0]}\n{len(failures)} of {len(cases)} puzzles are drawn wrong")
 

@@ -23,6 +23,7 @@ None.
 17. Every mistake falls on whole words, and each scrap shows just the mistakes that the key gives it.
 18. The original says what was typed.
 19. A number, with its signs, looks the same on every manuscript that has it, and in the key's quotations.
+20. Whatever no scribe moved keeps its order on every manuscript.
 
 ## Other rules
 - The sheet shows the original. Without it nobody could tell which of two word orders is the mistake, and several trees would fit.
@@ -46,6 +47,7 @@ None.
 - A passage is set from right to left if more of its words run that way than the other. So is the title, by its own words.
 - No mistake falls on a word that runs the other way from its passage, on the numbers that follow it or on the next word, since it could reorder the printed line. In such a passage none falls on a word with a bracket either, so it needs more than the fewest words.
 - If such words start or end with a number whose signs are drawn with them, as in "says ٧٠٪ خصم", no mistake falls on the word beside it either, since the key would quote the number alone.
+- A browser treats some symbols, such as a flag or Ⓐ, as left-to-right letters. In a right-to-left passage, one that's typed just before a number or a left-to-right word is drawn in a block with it, and counts as a word that runs the other way. Otherwise it holds no word in place, and an invisible mark keeps it apart from whatever a scribe brings next to it. It has no say in the passage's direction.
 - Invisible marks that force the direction of a stretch of text (U+202A to U+202E, and U+2066 to U+2069) are left out. One that stands for a single letter (U+200E or U+200F) stays on its word, and counts as such a letter.
 - In a right-to-left passage, a number with signs looks as it does after the last letter that was typed before it. In verse that has to be on its own line, and in prose it needn't. Where a row would draw it another way, an invisible mark (U+061C or U+200F) goes in front of it, and comes along if the text is copied out of the page.
 - A line in a script that Times lacks, such as Armenian or Tamil, is stretched or squeezed to the width that was allowed for it. A line of unusually wide letters or symbols is squeezed to fit.

@@ -2,7 +2,8 @@
 //
 // A number has no direction of its own, and takes its look from the last letter before it. After an
 // Arabic letter, 1914-1918 is two numbers that run from right to left. After a Hebrew one, or first
-// in a right-to-left row, it's one number that runs the other way.
+// in a right-to-left row, it's one number that runs the other way. After a Latin one, or a symbol
+// that counts as one, such as a flag, the two make a block that runs from left to right.
 import unicode
 
 // The kind of letter that came last. Some symbols count as letters. Syriac and Thaana are like
@@ -34,7 +35,13 @@ pub fn row(words: [Placed]) -> List<Text> {
 
 fn mark_for(word: Placed, context: Context) -> Char? {
   if word.context is :left_to_right or word.context == context { return none }
-  if not turns_after_arabic(word.text) { return none }
+  would_differ = if context is :left_to_right {
+    joins_block(word.text)
+  } else {
+    turns_after_arabic(word.text)
+  }
+
+  if not would_differ { return none }
   if word.context is :arabic { arabic_letter_mark } else { right_to_left_mark }
 }
 
@@ -42,8 +49,21 @@ pub fn context_after(text: Str, before: Context) -> Context {
   text.char_list().filter_map(context_of).last() else before
 }
 
-fn context_of(c: Char) -> Context? {
+// Returns none for a character that has no direction of its own.
+pub fn context_of(c: Char) -> Context? {
   if class(c) is :letter(context) { context } else { none }
+}
+
+pub fn is_right_to_left_letter(c: Char) -> Bool { class(c) is :letter(:hebrew | :arabic) }
+
+// Whether this is drawn in one block with any left-to-right letter that came last.
+pub fn extends_block(c: Char) -> Bool { class(c) is :letter(:left_to_right) | :digit }
+
+fn joins_block(word: Str) -> Bool {
+  unicode
+    .split_prefix_where(word, c => not is_right_to_left_letter(c)).0
+    .char_list()
+    .any(extends_block)
 }
 
 // Whether a number at the start of the word looks one way after Arabic, and another after Hebrew.

@@ -15,6 +15,14 @@ test "a number with signs keeps the context that it was typed in" {
   expect written("و א {number} ب", [0, 2]) == "و R{number}"
 }
 
+test "what a scribe brings next to a flag is kept apart from it" {
+  expect written("א 🇮🇱 ב 78 ג", [0, 1, 3, 4]) == "א 🇮🇱 R78 ג"
+  expect written("و Ⓐ ب 🇺🇸 ت", [1, 3, 2]) == "Ⓐ A🇺🇸 ب"
+  expect written("78 א🇮🇱 ב", [1, 0]) == "א🇮🇱 R78"
+  expect written("א 🇮🇱 ב ג 78", [1, 3, 4]) == "🇮🇱 ג 78"
+  expect written("א 🇮🇱 78 ב", [1, 2, 3]) == "🇮🇱 78 ב"
+}
+
 test "a line of verse starts afresh, and one of prose doesn't" {
   expect written("و ب\n70% ت", [2, 3], :verse) == "70% ت"
   expect written("و ب\n70% ت", [1, 2], :verse) == "ب R70%"

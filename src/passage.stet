@@ -238,8 +238,7 @@ pub fn placed(words: [Word], form: Form) -> List<Placed> {
 // The key quotes a mistake's neighbors. So if a number at either end of a block would have its
 // signs drawn differently without the block, the word beside it has to stay too.
 pub fn are_steady(words: [Word]) -> List<Bool> {
-  is_line_right_to_left = is_right_to_left(words)
-  is_foreign = words.map(word => word.has(c => runs_against(c, is_line_right_to_left)))
+  is_foreign = are_foreign(words)
   has_blocks = is_foreign.has(true)
   var steady = List<Bool>(), follows_block = false
   var needs_block = List<Bool>()
@@ -251,7 +250,7 @@ pub fn are_steady(words: [Word]) -> List<Bool> {
         or (is_foreign[at] and goes_on and word.ends_with_signed_number())
     )
 
-    follows_block = is_foreign[at] or (follows_block and not word.has(unicode.is_letter))
+    follows_block = is_foreign[at] or (follows_block and not word.has(is_directed_letter))
   }
 
   List.filled_by(
@@ -260,12 +259,51 @@ pub fn are_steady(words: [Word]) -> List<Bool> {
   )
 }
 
+fn are_foreign(words: [Word]) -> List<Bool> {
+  is_line_right_to_left = is_right_to_left(words)
+  var is_foreign = words.map(word => word.has(c => runs_against(c, is_line_right_to_left)))
+  if is_line_right_to_left {
+    for at in block_starts(words) { is_foreign[at] = true }
+  }
+
+  is_foreign
+}
+
+// Returns where each left-to-right block starts that a mistake could break up, because it spans a
+// bracket or reaches out of a word. Even a symbol such as a flag can start one. A flag that was
+// typed apart holds nothing in place, since `bidi.row` keeps it apart.
+fn block_starts(words: [Word]) -> List<Size> {
+  var starts = List<Size>(), start: Size? = none, is_fragile = false
+  for at, word in words {
+    if start is not none and words[at - 1..=at].any(each => each.has(is_letter_or_digit)) {
+      is_fragile = true
+    }
+
+    for c in word.text.chars {
+      if bidi.is_right_to_left_letter(c) {
+        start = none
+      } else if start is some(first) {
+        if is_bracket(c) { is_fragile = true }
+        if is_fragile and bidi.extends_block(c) { starts.push(first) }
+      } else if bidi.context_of(c) is some(:left_to_right) {
+        start = at
+        is_fragile = false
+      }
+    }
+  }
+
+  starts
+}
+
+// A few letters, such as the modifier "ʹ", have no direction.
+fn is_directed_letter(c: Char) -> Bool { unicode.is_letter(c) and bidi.context_of(c) is not none }
+
 fn Word.before_letters(self) -> List<Char> {
-  unicode.split_prefix_where(@text, c => not unicode.is_letter(c)).0.char_list()
+  unicode.split_prefix_where(@text, c => not is_directed_letter(c)).0.char_list()
 }
 
 fn Word.may_extend_block(self) -> Bool {
-  not @has(unicode.is_letter) or @before_letters().any(unicode.is_digit)
+  not @has(is_directed_letter) or @before_letters().any(unicode.is_digit)
 }
 
 fn Word.starts_with_signed_number(self) -> Bool {

@@ -128,6 +128,18 @@ test "it can quote one whose signs don't depend on that" {
   expect steady_words("יש לי כאן COVID-19, Delta חדש מאוד") == "יש לי כאן _ _ _ מאוד"
 }
 
+test "a flag holds words in place only if it was typed in a block with one" {
+  expect steady_words("חג 🇮🇱 78 שמח לכולם") == "חג _ _ _ לכולם"
+  expect steady_words("חג שמח🇮🇱 🇺🇸 לכולם היום") == "חג _ _ _ היום"
+  for passage in ["חג 🇮🇱 בן 78 (שמח)", "חג 🇮🇱 🇺🇸 שמח", "78 🇮🇱 חג", "حج Ⓐ ٧٨ حج", "a 🇮🇱 78 b"] {
+    expect steady_words(passage) == passage
+  }
+}
+
+test "a letter that has no direction doesn't end a block" {
+  expect steady_words("see תהלים ʹ chapter 23 now") == "see _ _ _ 23 now"
+}
+
 test "brackets are held in place only in a passage that runs both ways" {
   // A second "ch)" would pair with the first bracket, and split the block that it's in.
   expect steady_words("cb تت 23 (تج 25. (cg ch) ci and so on") == "cb _ _ _ _ _ _ ci and so on"

@@ -56,6 +56,9 @@ pub fn context_of(c: Char) -> Context? {
 
 pub fn is_right_to_left_letter(c: Char) -> Bool { class(c) is :letter(:hebrew | :arabic) }
 
+// Whether this starts a block, in a row that runs the other way.
+pub fn can_start_block(c: Char) -> Bool { class(c) is :letter(_) | :arabic_digit }
+
 // Whether this is drawn in one block with any left-to-right letter that came last.
 pub fn extends_block(c: Char) -> Bool { class(c) is :letter(:left_to_right) | :digit }
 

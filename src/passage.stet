@@ -235,28 +235,36 @@ pub fn placed(words: [Word], form: Form) -> List<Placed> {
 // its middle word looks swapped too. So the block has to stay as it is, and so does the word that
 // ends it. So do brackets, since one that's paired outside a block splits it.
 //
-// The key quotes a mistake's neighbors. So if a number at either end of a block would have its
-// signs drawn differently without the block, the word beside it has to stay too.
+// The key quotes a mistake's neighbors, so they mustn't need the rest of a block to look right.
 pub fn are_steady(words: [Word]) -> List<Bool> {
   is_foreign = are_foreign(words)
   has_blocks = is_foreign.has(true)
-  var steady = List<Bool>(), follows_block = false
-  var needs_block = List<Bool>()
+  var steady = List.filled(words.size, true), follows_block = false
   for at, word in words {
-    steady.push(not (is_foreign[at] or follows_block or (has_blocks and word.has(is_bracket))))
-    goes_on = at + 1 < words.size and (is_foreign[at + 1] or words[at + 1].may_extend_block())
-    needs_block.push(
-      (follows_block and word.starts_with_signed_number())
-        or (is_foreign[at] and goes_on and word.ends_with_signed_number())
-    )
+    if is_foreign[at] or follows_block or (has_blocks and word.has(is_bracket)) {
+      steady[at] = false
+    }
+
+    needs_block = (follows_block and word.starts_with_signed_number())
+      or (is_foreign[at] and word.ends_with_signed_number() and goes_on(words, is_foreign, at))
+    if needs_block {
+      for near in max(at - 1, 0)..min(at + 2, words.size) { steady[near] = false }
+    }
 
     follows_block = is_foreign[at] or (follows_block and not word.has(is_directed_letter))
   }
 
-  List.filled_by(
-    words.size,
-    at => steady[at] and needs_block.get(at - 1) != true and needs_block.get(at + 1) != true,
-  )
+  steady
+}
+
+// Whether the block that has the word at this position has any more words or numbers.
+fn goes_on(words: [Word], is_foreign: [Bool], at: Size) -> Bool {
+  for next in at + 1..words.size {
+    if is_foreign[next] or words[next].before_letters().any(bidi.extends_block) { return true }
+    if words[next].has(is_directed_letter) { return false }
+  }
+
+  false
 }
 
 fn are_foreign(words: [Word]) -> List<Bool> {
@@ -302,19 +310,17 @@ fn Word.before_letters(self) -> List<Char> {
   unicode.split_prefix_where(@text, c => not is_directed_letter(c)).0.char_list()
 }
 
-fn Word.may_extend_block(self) -> Bool {
-  not @has(is_directed_letter) or @before_letters().any(unicode.is_digit)
-}
-
 fn Word.starts_with_signed_number(self) -> Bool {
   @before_letters().any(unicode.is_digit) and @before_letters().any(bidi.is_sign)
 }
 
+// Persian digits alone don't count. In English they're drawn as 0 to 9 are, outside any block.
 fn Word.ends_with_signed_number(self) -> Bool {
   (start, end) = unicode.split_suffix_where(@text, c => not is_letter_or_digit(c))
   start.char_list().last() is some(last)
     and unicode.is_digit(last)
     and end.char_list().any(bidi.is_sign)
+    and @has(bidi.can_start_block)
 }
 
 fn Word.has(self, is_wanted: fn(Char) -> Bool) -> Bool { @text.char_list().any(is_wanted) }

@@ -120,10 +120,13 @@ test "the key can't quote a number whose signs are drawn with a foreign word" {
   expect steady_words("the sign says ٧٠٪ خصم on it") == "the sign _ _ _ _ it"
   expect steady_words("a loan of قرض $5bn was made") == "a loan of _ _ _ made"
   expect steady_words("יש לי כאן iPhone8+ Pro חדש מאוד") == "יש לי _ _ _ _ מאוד"
+  expect steady_words("יש לי כאן Ⓐ8+ 🇮🇱חדש מאוד") == "יש לי _ _ _ מאוד"
 }
 
 test "it can quote one whose signs don't depend on that" {
   expect steady_words("the sign says ٧٠٪ on it") == "the sign says _ _ it"
+  expect steady_words("the sign says ٧٠٪ — on it") == "the sign says _ _ _ it"
+  expect steady_words("the sign says ۷۰٪ تخفیف on it") == "the sign says _ _ _ it"
   expect steady_words("see the תהלים 23rd psalm here") == "see the _ _ psalm here"
   expect steady_words("יש לי כאן COVID-19, Delta חדש מאוד") == "יש לי כאן _ _ _ מאוד"
 }

@@ -23,6 +23,13 @@ const arabic_letter_mark: Char = '\u{61c}'
 // Returns the words as they have to be written in one row, so that each looks as it does in its own
 // context. One that wouldn't gets an invisible mark in front.
 pub fn row(words: [Placed]) -> List<Text> {
+  claim result.size == words.size
+  claim every at, word in words {
+    result[at] == word.text
+      or result[at] == "\u{61c}{word.text}"
+      or result[at] == "\u{200f}{word.text}"
+  }
+
   var written = List<Text>(), context = at_row_start
   for word in words {
     text = if mark_for(word, context) is some(mark) { "{mark}{word.text}" } else { word.text }

@@ -192,7 +192,7 @@ pub fn Word.has_punctuation(self) -> Bool { not @text.char_list().all(c => is_sp
 // Whether a mistake in this word could be traced to it. It can't if the word has a twin nearby:
 // "by day day" is "day by day" with a swap, but also with a drop and a repeat.
 pub fn is_distinct(words: [Word], at: Size) -> Bool {
-  claim if result { has_no_twin(words, at) }
+  claim if result { has_no_twin(words, at) and words[at].is_one_word() }
 
   nearby = words[max(at - 2, 0)..min(at + 3, words.size)]
   words[at].is_one_word() and nearby.count(word => word.id == words[at].id) == 1

@@ -12,6 +12,7 @@ pub fn choose(words: [Word], count: Size, edit rng: Rng, form: Form = :prose) ->
   require count <= capacity(words)
   claim result.size == count
   claim every mistake in result { avoids_twins(words, mistake) }
+  claim every mistake in result { is_on_whole_words(words, mistake) }
   claim if form is :verse {
     every mistake in result { is_on_one_line(words, mistake) }
   }
@@ -40,12 +41,19 @@ pub spec fn avoids_twins(words: [Word], mistake: Mistake) -> Bool {
   passage.has_no_twin(words, mistake.at) and passage.has_no_twin(words, mistake.end() - 1)
 }
 
+// None of its words is a lone mark, a number with a no-break space, or words that a dash joins.
+pub spec fn is_on_whole_words(words: [Word], mistake: Mistake) -> Bool {
+  mistake.end() <= words.size
+    and words[mistake.at].is_one_word()
+    and words[mistake.end() - 1].is_one_word()
+}
+
 pub spec fn is_on_one_line(words: [Word], mistake: Mistake) -> Bool {
   mistake.end() <= words.size and words[mistake.at].line == words[mistake.end() - 1].line
 }
 
 fn usable_positions(words: [Word]) -> List<Size> {
-  claim every at in result { passage.has_no_twin(words, at) }
+  claim every at in result { passage.has_no_twin(words, at) and words[at].is_one_word() }
 
   is_steady = passage.are_steady(words)
   var positions = List<Size>()

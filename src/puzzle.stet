@@ -37,6 +37,9 @@ pub type Puzzle {
   claim every mistake: Mistake {
     if was_made(@tree.manuscripts, mistake) { placement.avoids_twins(@words, mistake) }
   }
+  claim every mistake: Mistake {
+    if was_made(@tree.manuscripts, mistake) { placement.is_on_whole_words(@words, mistake) }
+  }
   claim not @words.is_empty() and passage.are_numbered(@words)
   claim every mistake: Mistake {
     if @form is :verse and was_made(@tree.manuscripts, mistake) {

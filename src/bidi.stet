@@ -70,10 +70,8 @@ pub fn can_start_block(c: Char) -> Bool { class(c) is :letter(_) | :arabic_digit
 pub fn extends_block(c: Char) -> Bool { class(c) is :letter(:left_to_right) | :digit }
 
 fn joins_block(word: Str) -> Bool {
-  unicode
-    .split_prefix_where(word, c => not is_right_to_left_letter(c)).0
-    .char_list()
-    .any(extends_block)
+  start = unicode.split_prefix_where(word, c => not is_right_to_left_letter(c)).0
+  start.char_list().any(extends_block)
 }
 
 // Whether a number at the start of the word looks one way after Arabic, and another after Hebrew.
@@ -98,6 +96,9 @@ pub fn is_sign(c: Char) -> Bool {
   class(c) is :unit or unicode.category(c) is :math_symbol | :currency_symbol | :dash_punctuation
 }
 
+// These two go by script alone, so they're rougher than `class`. They settle a passage's direction
+// and its foreign words, which have to stay the same for a seed.
+//
 // Unicode keeps these ranges for right-to-left scripts, including any that it has yet to add.
 pub fn runs_right_to_left(c: Char) -> Bool {
   Int(c) is 0x590..=0x8ff | 0xfb1d..=0xfdff | 0xfe70..=0xfefc | 0x10800..=0x10fff

@@ -58,8 +58,8 @@ NUMBERS = (
     "({n}%) {n}٪، ${n} -{n}° {n}-{word} ${n}{word} {word}{n}+ {n}%\u200f"
 ).split(" ")
 SYMBOLS = (
-    "{s} {s} {s} {s}, {s}{t} ({s}) ({s} {s}) {s}({t} {word}{s} {s}{word} {s}{word}{t} {s}{n} {n}{s} "
-    "({s}){n} {n} {n} {n}% -{n} ({word} {word}) {n}{word} —"
+    "{s} {s} {s} {s}, {s}{t} ({s}) ({s} {s}) {s}({t} {word}{s} {s}{word} {s}{word}{t} {s}{n} "
+    "{n}{s} ({s}){n} {n} {n} {n}% -{n} ({word} {word}) {n}{word} —"
 ).split(" ")
 
 # The first alphabet is the passage's own. In the first four, no word runs the other way.
@@ -153,7 +153,8 @@ def with_mistakes(model, mistakes):
         first, end = places[0], places[-1] + 1
         if end - first != len(wrong):
             return "a row whose mistakes are on words that are drawn whole, and side by side"
-        shown[first:end] = shown[first:end][::-1] * {"dropped": 0, "swapped": 1, "repeated": 2}[verb]
+        times = {"dropped": 0, "swapped": 1, "repeated": 2}[verb]
+        shown[first:end] = shown[first:end][::-1] * times
     return [character for _, stretch in shown for character in stretch]
 
 
@@ -170,6 +171,10 @@ def numbers(rows):
                 yield word, [each for of, each in row["drawn"] if of == at and is_of_number(each)]
 
 
+def words_of(rows):
+    return [word for row in rows for word in row["words"]]
+
+
 def runs_one_way(passage):
     kinds = set(map(unicodedata.bidirectional, passage))
     return "L" not in kinds or not kinds & {"R", "AL", "AN"}
@@ -178,9 +183,8 @@ def runs_one_way(passage):
 def problems(passage, typed, manuscripts, quotations):
     original, *scraps = manuscripts
     assert original and quotations, "its rows were found"
-    typed_words, words = ([word for row in rows for word in row["words"]] for rows in (typed, original))
-    if words != typed_words:
-        yield f"the original has {words}"
+    if words_of(original) != words_of(typed):
+        yield f"the original has {words_of(original)}"
 
     for scrap in scraps:
         for model, row in zip(original, scrap, strict=True):
@@ -196,15 +200,6 @@ def problems(passage, typed, manuscripts, quotations):
             yield f"{word!r} is {looks[word]} on the original, but {look} on the key or as typed"
 
 
-def check(cases):
-    drawn = measure([draw(*case) for case in cases], MEASURE)
-    return [
-        f"--level {level} --seed {seed} {' '.join(options)}: {passage!r}\n{problem}"
-        for (passage, level, seed, *options), puzzle in zip(cases, drawn, strict=True)
-        if (problem := next(problems(passage, **puzzle), None))
-    ]
-
-
 def main():
     skip_without_chromium()
     rng = random.Random(1)
@@ -217,7 +212,13 @@ def main():
     odd = odd_characters()
     cases = [*EXAMPLES, *cases_of(passages, rng), *cases_around(odd, ARABIC, ARABIC)]
     cases += cases_around(list(filter(str.isalpha, odd)), HEBREW, LATIN)
-    if failures := check(cases):
+    drawn = measure([draw(*case) for case in cases], MEASURE)
+    failures = [
+        f"--level {level} --seed {seed} {' '.join(options)}: {passage!r}\n{problem}"
+        for (passage, level, seed, *options), puzzle in zip(cases, drawn, strict=True)
+        if (problem := next(problems(passage, **puzzle), None))
+    ]
+    if failures:
         sys.exit(f"{failures[0]}\n{len(failures)} of {len(cases)} puzzles are drawn wrong")
 
 

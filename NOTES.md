@@ -32,7 +32,7 @@ None.
 - No passage is refused for being too long.
 - A page is taller than its paper only if it holds a single piece that wouldn't fit: a row of scraps, the tree, a table, or the sheet's heading with the original and the instructions.
 - The sheet says how many different mistakes there are, and whether a copy is lost. The original is O, and a lost copy is X.
-- Words are split at whitespace, so a language that's written without spaces needs them put in.
+- Words are split at whitespace, so a language that's written without spaces needs them put in. The one exception is a no-break space in a number.
 - Without `--verse`, the passage's own line breaks aren't kept. Every copy breaks its lines where the original on the sheet does, which is where some copy, even the lost one, has no room for more. A line of verse runs on by the same rule, so one that fits the original may still run on.
 - What runs on is indented by 6 mm, and has that much less room. A mistake in it counts for the line that it continues.
 - In verse, no swap crosses the end of a typed line. The other rules about nearby words still reach across it, and so does a quotation on the key.

@@ -59,6 +59,10 @@ These print as typed, and no mistake falls on them, so a passage that has them n
 - **A number with a no-break space** (U+00A0 or U+202F) between two digits, such as 25 000, stays on one row, on the key too. Anywhere else a no-break space parts words. So does any other space between digits, even a thin one, and in Arabic or Hebrew the halves then run from right to left.
 - **Words that a dash joins** are anything between spaces that has "—" or "--" with a letter or digit somewhere on each side, such as "advertise—you". A single hyphen, an en dash or any other dash makes one word, which can go wrong whole. A dash at a word's start or end travels with it.
 
+A number with signs, such as 1914-1918 or 70%, looks the same on every manuscript and on the key, and a scribe can drop, repeat or move it whole. It looks as a browser shows what you typed, so after an Arabic word those two are `1918-1914` and `%70` from left to right. Whatever no scribe moved keeps its order, even a flag or a circled letter in Hebrew or Arabic. Where a row needs it for that, the page has an invisible direction mark.
+
+There are two limits. A browser joins a number to a word just before it that runs against the passage, and in Hebrew or Arabic to a flag too, so no mistake falls on those or on the next word. And if a row ends between the two, the number is drawn as if it stood alone, on every manuscript.
+
 ## Lookalike letters
 
 A swap of Cyrillic "сор" and Latin "cop" wouldn't show, so they count as the same word, and no mistake falls on either if they're within two words. Words still print as typed. In a passage that mixes these scripts, the letters in each column count as one, and so do their forms with the same accent:
@@ -75,7 +79,7 @@ Other lookalikes aren't known. No two letters of one script count as the same, s
 **Proved** of every puzzle that the program makes:
 - **The key's tree fits the scraps' texts, and no other does** (src/answer.stet). Any tree that keeps the sheet's rules and gives the same scraps has the key's manuscripts, mistakes and parents, and the same copy lost. Two of those rules are easy to overlook: a lost copy was copied at least twice, and there are no more mistakes than the sheet says. That count rules out a mistake that nobody could see, such as a swap of "had had".
 - **The letters and the lost copy** (src/puzzle.stet). No two manuscripts share a letter. O is the original, and X is the lost copy and no other. One copy is lost on the levels that say so, and none on the rest.
-- **The mistakes** (src/scribe.stet, src/placement.stet and src/stemma.stet). Each has its full effect on its own words, and changes no others. None falls on a word that appears again within two words. The list of mistakes behind the sheet and the key has each one once, in the order of the passage.
+- **The mistakes** (src/scribe.stet, src/placement.stet and src/stemma.stet). Each has its full effect on its own words, and changes no others. None falls on a word that appears again within two words, or on anything that was found to be a lone mark, a number with a no-break space or words that a dash joins. The list of mistakes behind the sheet and the key has each one once, in the order of the passage.
 - **The lines** (src/scraps.stet). They hold each word of the passage once, in order, and never split a swap. Each mistake is given the number of the line that it's in (src/captions.stet).
 - **Verse** (src/scraps.stet and src/passage.stet). The poem's lines are numbered from 1. Each printed row has words from just one of them, and is marked as a run-on unless it starts that line. Gaps come between stanzas, and nowhere else. No scribe moves a word to another line.
 - **A passage is too short for verse just when it's too short for prose** (src/puzzle.stet).
@@ -92,9 +96,9 @@ Other lookalikes aren't known. No two letters of one script count as the same, s
 4. Every way to explain a scrap's text by drops, repeats and swaps, with no two on the same word, includes all its real mistakes.
 
 **Where the proofs stop:**
-- **Reading the passage.** Finding its words, lines and stanzas is only tested.
+- **Reading the passage.** Finding its words, lines and stanzas is only tested, and so is telling which are lone marks, numbers with a no-break space or words that a dash joins.
 - **Which words are the same.** Words that are typed alike are proved to count as one. It's only tested that "The" and "the," do, and the lookalikes in the table. Any other lookalikes count as different words, so a swap of two could be invisible on paper.
-- **The pages.** The proofs are about the puzzle before it's drawn. All that's printed is only tested, including the key's tree, the rows of answers and the counts on the hints. A browser can also change how a line looks: in Arabic, a range such as 1914-1918 turns around if a mistake leaves it first on its line (see REVIEWS.md).
+- **The pages.** The proofs are about the puzzle before it's drawn. All that's printed is only tested, including the key's tree, the rows of answers and the counts on the hints. So is the order in which a browser draws a row, which the program works out from its own table of directions, for Unicode 17.
 - **Getting a puzzle at all.** The proofs would still hold if every passage that's long enough were refused as too repetitive.
 
 **Only tested:**
@@ -103,6 +107,7 @@ Other lookalikes aren't known. No two letters of one script count as the same, s
 - That a set tries its seeds in order, skips only those whose answers it has, and is refused when it should be.
 - Where things are drawn. test/layout.py works that out from the SVG files, at every level, on both papers, and in prose and verse. Each card has to sit on its own branch and no other. No scrap, instruction, table, card, roundel or footer may cover another or leave its page, and nothing may cross a text. The two papers have to show the same things. In a set, each slip has to have dashed lines all around it, and each page of hints has to be full.
 - How a browser draws the scraps. test/browser.py has Chromium draw over 500 sheets of prose and verse, in many scripts, in mixed directions and with invisible direction marks. Each line has to stay on its scrap, and show just its own mistakes.
+- How a browser draws numbers and symbols. test/signs.py has Chromium draw over 600 puzzles, and compares the place of each character. A scrap has to be the original with just its own mistakes. A number has to look the same on the key, and in a passage that runs one way, the same as it was typed.
 - How a browser draws the title. test/titles.py expects it to be centered, with its last mark at the end that its own words call for.
 - How a browser draws the key's quotations. test/quotes.py gives it words of all lengths in many scripts. A line of several words has to keep three quarters of its natural width, and read in the passage's direction. It also repeats layout.py's checks with the texts' real widths.
 - That a page prints on one sheet. test/printer.py has Chromium print a puzzle of each level on each paper. test/booklets.py has it print the HTML files, and expects each page whole on its own sheet, even a tall one. It also expects every page there to be parsed as its SVG file is, and the first to be drawn the same.

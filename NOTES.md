@@ -4,26 +4,19 @@
 None.
 
 ## Rules that must always hold
-1. Every copy has all the mistakes of every copy that it descends from, and at least one of its own.
-2. No mistake is made by two scribes.
-3. No mistake hides another, and no scrap can be explained without every one of its real mistakes.
+1. Every copy has all the mistakes of every copy that it descends from, and at least one of its own. No mistake is made by two scribes.
+2. No mistake hides another, and no scrap can be explained without every one of its real mistakes.
+3. Every mistake falls on whole words, and none falls on a word that has a twin or a lookalike within two words of it.
 4. Only one tree fits the surviving texts. A tree doesn't count if it needs a mistake that changes nothing, such as a swap of "had had". The sheet rules those out by giving the number of mistakes, so it has to keep giving it.
 5. A copy is withheld only if at least two separate branches prove that it existed.
-6. The key is the answer to the sheet that it's saved with, and has each mistake on the branch where it was made.
-7. Nothing on the sheet but the texts shows who copied whom.
-8. The same passage, level, seed and choice of prose or verse make the same puzzle on either paper, with the same line breaks. The table of lookalikes never changes the puzzle for a passage in one script.
-9. Nothing on a page hides any of its text, and each mistake is drawn on its own branch and no other.
-10. No mistake falls on a word whose lookalike, by the table in README.md, is within two words of it.
-11. No two puzzles in a set have the same answer. Two answers are the same if every letter, X too, has the same parent in both.
-12. Each puzzle in a set is the one that its seed makes alone, and every key, row and hint is true of the sheet with its number.
-13. Nothing in the visitors' file but the texts shows who copied whom, even in its source.
-14. With `--verse`, the original has just the typed lines and stanzas, in order, and each line of a scrap is a copy of the original's line with that number.
-15. Every line number on a key or a hint is true of its sheet.
-16. A passage is too short for verse just when it's too short for prose.
-17. Every mistake falls on whole words, and each scrap shows just the mistakes that the key gives it.
-18. The original says what was typed.
-19. A number, with its signs, looks the same on every manuscript that has it, and in the key's quotations.
-20. Whatever no scribe moved keeps its order on every manuscript.
+6. Every key, row of answers and hint is true of the sheet that it's saved with or numbered for, and so are its line numbers. The key draws each mistake on the branch where it was made and on no other, and each scrap shows just the mistakes that the key gives it.
+7. Nothing but the texts shows who copied whom, on a sheet or in the visitors' file, even in its source.
+8. The original says what was typed. With `--verse`, it has just the typed lines and stanzas, in order, and each line of a scrap is a copy of the original's line with that number.
+9. Whatever no scribe moved keeps its order on every manuscript. A number, with its signs, looks the same on every manuscript that has it, and in the key's quotations.
+10. Nothing on a page hides any of its text.
+11. The same passage, level, seed and choice of prose or verse make the same puzzle, with the same line breaks, on either paper, and alone or in a set.
+12. No two puzzles in a set have the same answer. Two answers are the same if every letter, X too, has the same parent in both.
+13. A passage is too short for verse just when it's too short for prose.
 
 ## Other rules
 - The sheet shows the original. Without it nobody could tell which of two word orders is the mistake, and several trees would fit.
@@ -33,17 +26,16 @@ None.
 - A page is taller than its paper only if it holds a single piece that wouldn't fit: a row of scraps, the tree, a table, or the sheet's heading with the original and the instructions.
 - The sheet says how many different mistakes there are, and whether a copy is lost. The original is O, and a lost copy is X.
 - Words are split at whitespace, so a language that's written without spaces needs them put in. The one exception is a no-break space in a number.
-- Without `--verse`, the passage's own line breaks aren't kept. Every copy breaks its lines where the original on the sheet does, which is where some copy, even the lost one, has no room for more. A line of verse runs on by the same rule, so one that fits the original may still run on.
+- Every copy breaks its lines where the original on the sheet does, which is where some copy, even the lost one, has no room for more. A line of verse runs on by the same rule, so one that fits the original may still run on.
 - What runs on is indented by 6 mm, and has that much less room. A mistake in it counts for the line that it continues.
 - In verse, no swap crosses the end of a typed line. The other rules about nearby words still reach across it, and so does a quotation on the key.
 - A scribe may drop the only word of a line, or of what runs on. Its place stays empty on that scrap, and a line keeps its number.
 - A typed line that has only invisible characters has no words, so it's blank.
-- The dotted and the dotless i count as one letter.
 - Capitals and punctuation travel with their word. Scribes keep off punctuated words where they can.
-- No mistake falls on a word that appears again within two words, whatever its capitals and punctuation. That goes by what's between spaces, so a lone mark, a number with no-break spaces and words that a dash joins each count as one, and "you" isn't the same as "advertise—you".
+- A twin is the same word, whatever its capitals and punctuation, and the dotted and the dotless i count as one letter. Rule 3 goes by what's between spaces, so a lone mark, a number with no-break spaces and words that a dash joins each count as one, and "you" isn't the same as "advertise—you".
 - A swap is of two neighboring words. A scribe makes one or two mistakes, and a short passage gets fewer, down to one each.
 - A tree has two to four generations of copies, and two to four copies that nobody copied.
-- A passage is refused as too repetitive after 200 tries that each break rule 3.
+- A passage is refused as too repetitive after 200 tries that each break rule 2.
 - A passage is set from right to left if more of its words run that way than the other. So is the title, by its own words.
 - No mistake falls on a word that runs the other way from its passage, on the numbers that follow it or on the next word, since it could reorder the printed line. In such a passage none falls on a word with a bracket either, so it needs more than the fewest words.
 - If such words start or end with a number whose signs are drawn with them, as in "says ٧٠٪ خصم", no mistake falls on the word beside it either, since the key would quote the number alone.

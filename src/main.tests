@@ -22,6 +22,21 @@ test "the same passage and seed make the same pages, from a file or a pipe" with
   })
 }
 
+test "a dash names standard input, a seed can be negative, and a second run changes no page"
+    with scenarios {
+  with_tool(() => {
+    expect run_command("- -o out --seed -5", input: fox) == CommandResult {
+      stdout: "Saved sheet-1.svg, sheet-2.svg, key-1.svg in out (medium · seed -5)\n",
+    }
+
+    paths = ["out/sheet-1.svg", "out/sheet-2.svg", "out/key-1.svg"]
+    first = paths.map(path => read_file(path) else panic("it was saved"))
+    ran = run_command("-o out -l easy --seed 1", input: fox)
+    expect ran.exit_code == 3 and ran.stdout == "" and ran.stderr.contains("already exists")
+    expect paths.map(path => read_file(path) else panic("it was saved")) == first
+  })
+}
+
 test "a seed that the program chose makes its puzzle again" with scenarios {
   with_tool(() => {
     printed = run_command("in -o a").stdout
@@ -495,4 +510,39 @@ test "a passage in Arabic can have a range of years, or a percentage" with scena
 test "a passage in Hebrew can have a flag near a number" with scenarios {
   passage = "מדינת ישראל 🇮🇱 בת 78 וכולנו חוגגים יחד ברחובות העיר"
   with_tool(() => { expect easy_sheet(passage, 8).count("🇮🇱") == 5 })
+}
+
+// Expects an exit code, a message that has these words, and no folder.
+fn expect_refusal(command: Str, input: Str, exit_code: Int, words: Str) {
+  with_tool(() => {
+    ran = run_command(command, input: input)
+    expect ran.exit_code == exit_code and ran.stdout == "" and ran.stderr.contains(words)
+    expect read_file("out/sheet-1.svg") is none and read_file("out/01-sheet-1.svg") is none
+  })
+}
+
+test "a foreign word, its number and the next word leave no room for a mistake" with scenarios {
+  expect_refusal(
+    easy_one,
+    "one two תהלים 23 chapter three four five six\n",
+    1,
+    "room for 3 mistakes",
+  )
+}
+
+test "nor does the word beside a foreign number with a sign" with scenarios {
+  expect_refusal(easy_one, "the sign says ٧٠٪ خصم on it now\n", 1, "room for 2 mistakes")
+}
+
+test "a poem with nothing to see has no room for a mistake" with scenarios {
+  expect_refusal("{easy_one} --verse", "\u{feff}\r\n \u{200b}\n", 1, "room for 0 mistakes")
+}
+
+test "UTF-16 is refused, even without a byte-order mark" with scenarios {
+  utf16 = "one two three four five six seven\n".char_list().map(c => "{c}\u{0}").join("")
+  expect_refusal(easy_one, utf16, 2, "UTF-8")
+}
+
+test "the folder above --out has to exist" with scenarios {
+  expect_refusal("--out no/such --level easy --seed 1", fox, 3, "The folder above it has to exist")
 }

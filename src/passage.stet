@@ -1,6 +1,7 @@
 // The passage that the librarian enters, as a row of words.
 import unicode
 import ./bidi { Placed, runs_left_to_right, runs_right_to_left }
+import ./spelling
 
 pub data Word {
   text: Text,   // As it was entered, with its capitals and punctuation.
@@ -26,10 +27,10 @@ pub fn split(text: Str) -> List<Word> {
 
   claim are_numbered(result)
 
-  is_mixed = mixes_alphabets(text)
+  is_mixed = spelling.mixes_alphabets(text)
   var ids = Map<Text, Int>(), words = List<Word>(), line = 0, stanza = 0, is_in_stanza = false
   for typed in typed_lines(text.trim_prefix("\u{feff}")) {
-    invariant every earlier in words { ids.get(spelling(earlier.text, is_mixed)) == earlier.id }
+    invariant every earlier in words { ids.get(spelling.of(earlier.text, is_mixed)) == earlier.id }
     invariant (words.last()?.line else 0) == line
 
     visible = visible_words(typed)
@@ -40,14 +41,17 @@ pub fn split(text: Str) -> List<Word> {
 
     is_in_stanza = not visible.is_empty()
     for done, word in visible {
-      invariant every earlier in words { ids.get(spelling(earlier.text, is_mixed)) == earlier.id }
+      invariant every earlier in words {
+        ids.get(spelling.of(earlier.text, is_mixed)) == earlier.id
+      }
+
       invariant are_numbered(words)
       invariant (words.last()?.line else 0)
         == if done == 0 and is_in_stanza { line - 1 } else { line }
       invariant done == 0 or words.last()?.stanza == stanza
 
       next_id = ids.size
-      id = ids.get_or_insert(spelling(word, is_mixed), next_id)
+      id = ids.get_or_insert(spelling.of(word, is_mixed), next_id)
       words.push(Word { text: word, id, line, stanza })
     }
   }
@@ -110,64 +114,9 @@ fn without_direction_spans(text: Str) -> Text {
   kept
 }
 
-// Only such a passage can have lookalikes. In English, "µg" and "mg" are plainly different words.
-fn mixes_alphabets(text: Str) -> Bool {
-  scripts = Set.of(text.char_list().map(unicode.script))
-  scripts.count(script => script is :latin | :greek | :cyrillic) > 1
-}
-
-// Returns the word without its capitals, its punctuation or anything invisible. In a passage that
-// mixes alphabets, it's spelled with Latin letters wherever those look the same.
-fn spelling(word: Str, is_mixed: Bool) -> Text {
-  var letters = ""
-  for c in unicode.nfkc(word).chars {
-    if is_spelled(c) { letters.push_char(c) }
-  }
-
-  // Turkish pairs I with ı and İ with i, and we don't know the language, so all four are the same.
-  key = unicode.name_key(letters.replace("İ", "i").replace("ı", "i"))
-  if not is_mixed { return key }
-
-  // Accents are parted from their letters, so that Cyrillic "ё" is Latin "ë".
-  var latinized = ""
-  for c in unicode.nfd(key).chars { latinized.push_char(latin_lookalike(c) else c) }
-  latinized
-}
-
-// Each Cyrillic or Greek letter here looks like the Latin one, as a capital or as a small letter.
-// A row has at most one from each script, so that no two letters of a script become the same.
-table latin_lookalike(small_letter: Char) -> Char? {
-  'а' or 'α' => 'a'
-  'в' or 'β' => 'b'
-  'с'        => 'c'
-  'ԁ'        => 'd'
-  'е' or 'ε' => 'e'
-  'ϝ'        => 'f'
-  'н' or 'η' => 'h'
-  'і' or 'ι' => 'i'
-  'ј' or 'ϳ' => 'j'
-  'к' or 'κ' => 'k'
-  'м' or 'μ' => 'm'
-  'ν'        => 'n'
-  'о' or 'ο' => 'o'
-  'р' or 'ρ' => 'p'
-  'ԛ'        => 'q'
-  'ѕ'        => 's'
-  'т' or 'τ' => 't'
-  'ѵ'        => 'v'
-  'ԝ'        => 'w'
-  'х' or 'χ' => 'x'
-  'у' or 'υ' => 'y'
-  'ζ'        => 'z'
-  else       => none
-}
-
-fn is_spelled(c: Char) -> Bool {
-  is_accent = unicode.category(c) is :nonspacing_mark | :spacing_mark
-  (unicode.is_letter(c) or unicode.is_digit(c) or is_accent) and not unicode.is_default_ignorable(c)
-}
-
-fn is_letter_or_digit(c: Char) -> Bool {
+// Whether this is enough to make a word. An accent or a tatweel is part of a word's spelling, so
+// `spelling.keeps` it, but on its own it's a lone mark.
+fn makes_a_word(c: Char) -> Bool {
   (unicode.is_letter(c) or unicode.is_digit(c))
     and not is_tatweel(c)
     and not unicode.is_default_ignorable(c)
@@ -179,30 +128,16 @@ fn is_tatweel(c: Char) -> Bool {
   Int(c) is 0x640 | 0x7fa | 0x883..=0x885 | 0xfc5e..=0xfc63 | 0xfcf2..=0xfcf4 | 0xfe70..=0xfe7f
 }
 
-// Whether a reader would count this as one word, as the key would if it went wrong.
+// Whether a reader would count this as one word, as the key would if it went wrong. A lone mark
+// isn't one, and nor are words that a dash joins, or a number with a no-break space.
 pub fn Word.is_one_word(self) -> Bool {
-  inner = unicode.trim_where(@text, c => not is_letter_or_digit(c))
+  inner = unicode.trim_where(@text, c => not makes_a_word(c))
   not inner.is_empty()
     and not (inner.contains("—") or inner.contains("--"))
     and not @has(c => no_break_spaces.has(c))
 }
 
-pub fn Word.has_punctuation(self) -> Bool { not @text.char_list().all(c => is_spelled(c)) }
-
-// Whether a mistake in this word could be traced to it. It can't if the word has a twin nearby:
-// "by day day" is "day by day" with a swap, but also with a drop and a repeat.
-pub fn is_distinct(words: [Word], at: Size) -> Bool {
-  claim if result { has_no_twin(words, at) and words[at].is_one_word() }
-
-  nearby = words[max(at - 2, 0)..min(at + 3, words.size)]
-  words[at].is_one_word() and nearby.count(word => word.id == words[at].id) == 1
-}
-
-pub spec fn has_no_twin(words: [Word], at: Int) -> Bool {
-  0 <= at < words.size and every other in 0..words.size {
-    if other != at and at - 2 <= other <= at + 2 { words[other].id != words[at].id }
-  }
-}
+pub fn Word.has_punctuation(self) -> Bool { not @text.char_list().all(c => spelling.keeps(c)) }
 
 // Whether more of the words run from right to left than the other way. A number does neither.
 pub fn is_right_to_left(words: [Word]) -> Bool {
@@ -283,7 +218,7 @@ fn are_foreign(words: [Word]) -> List<Bool> {
 fn block_starts(words: [Word]) -> List<Size> {
   var starts = List<Size>(), start: Size? = none, is_fragile = false
   for at, word in words {
-    if start is not none and words[at - 1..=at].any(each => each.has(is_letter_or_digit)) {
+    if start is not none and words[at - 1..=at].any(each => each.has(makes_a_word)) {
       is_fragile = true
     }
 
@@ -316,7 +251,7 @@ fn Word.starts_with_signed_number(self) -> Bool {
 
 // Persian digits alone don't count. In English they're drawn as 0 to 9 are, outside any block.
 fn Word.ends_with_signed_number(self) -> Bool {
-  (start, end) = unicode.split_suffix_where(@text, c => not is_letter_or_digit(c))
+  (start, end) = unicode.split_suffix_where(@text, c => not makes_a_word(c))
   start.char_list().last() is some(last)
     and unicode.is_digit(last)
     and end.char_list().any(bidi.is_sign)

@@ -38,7 +38,7 @@ pub fn choose(words: [Word], count: Size, edit rng: Rng, form: Form = :prose) ->
 
 // The mistake is within the passage, and none of its words appears again within two words.
 pub spec fn avoids_twins(words: [Word], mistake: Mistake) -> Bool {
-  passage.has_no_twin(words, mistake.at) and passage.has_no_twin(words, mistake.end() - 1)
+  has_no_twin(words, mistake.at) and has_no_twin(words, mistake.end() - 1)
 }
 
 // None of its words is a lone mark, a number with a no-break space, or words that a dash joins.
@@ -53,15 +53,30 @@ pub spec fn is_on_one_line(words: [Word], mistake: Mistake) -> Bool {
 }
 
 fn usable_positions(words: [Word]) -> List<Size> {
-  claim every at in result { passage.has_no_twin(words, at) and words[at].is_one_word() }
+  claim every at in result { has_no_twin(words, at) and words[at].is_one_word() }
 
   is_steady = passage.are_steady(words)
   var positions = List<Size>()
   for at in 0..words.size {
-    if is_steady[at] and passage.is_distinct(words, at) { positions.push(at) }
+    if is_steady[at] and words[at].is_one_word() and is_distinct(words, at) { positions.push(at) }
   }
 
   positions
+}
+
+// Whether a mistake in this word could be traced to it. It can't if the word has a twin nearby:
+// "by day day" is "day by day" with a swap, but also with a drop and a repeat.
+pub fn is_distinct(words: [Word], at: Size) -> Bool {
+  claim if result { has_no_twin(words, at) }
+
+  nearby = words[max(at - 2, 0)..min(at + 3, words.size)]
+  nearby.count(word => word.id == words[at].id) == 1
+}
+
+spec fn has_no_twin(words: [Word], at: Int) -> Bool {
+  0 <= at < words.size and every other in 0..words.size {
+    if other != at and at - 2 <= other <= at + 2 { words[other].id != words[at].id }
+  }
 }
 
 fn possible_mistakes(positions: [Size]) -> List<Mistake> {

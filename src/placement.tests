@@ -5,6 +5,11 @@ test "a passage holds a mistake in every other distinct word" {
   expect capacity(passage.split("no no no no — never")) == 1
 }
 
+test "a word with a twin nearby can't go wrong, and nor can a dash" {
+  words = passage.split("Day by day — we had had our day")
+  expect usable_positions(words).map(at => words[at].text) == ["by", "we", "our", "day"]
+}
+
 test "with room to spare, the kinds take turns and keep off punctuation" (seed: u32) {
   words = passage.split("a b, c d e f. g h i j; k l m n, o p q r. s t u v, w x y z.")
   var rng = random.new(seed)
@@ -57,7 +62,9 @@ test "any passage can be filled to its capacity" (letters: Letters, seed: u32) {
   expect mistakes.size == capacity(words)
   for index, mistake in mistakes {
     if index > 0 { expect mistakes[index - 1].end() < mistake.at }
-    for at in mistake.at..mistake.end() { expect passage.is_distinct(words, at) }
+    for at in mistake.at..mistake.end() {
+      expect words[at].is_one_word() and is_distinct(words, at)
+    }
   }
 }
 

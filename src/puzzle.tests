@@ -184,9 +184,8 @@ test "sheets in verse for different trees differ only in their texts" {
 // A mistake in a word that appears just once can't be explained in any other way.
 fn repeats_a_word_that_could_go_wrong(words: [Word]) -> Bool {
   for at, word in words {
-    if passage.is_distinct(words, at) and words.count(other => other.id == word.id) > 1 {
-      return true
-    }
+    could_go_wrong = word.is_one_word() and placement.is_distinct(words, at)
+    if could_go_wrong and words.count(other => other.id == word.id) > 1 { return true }
   }
 
   false

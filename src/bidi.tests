@@ -1,8 +1,16 @@
-import ./passage { Form }
+test "a passage runs the way that most of its words do" {
+  expect is_right_to_left(passage.split("בראשית ברא (Genesis)"))
+  expect not is_right_to_left(passage.split("בראשית is the first word"))
+}
+
+test "a passage in an ancient script, or with many numbers, can run from right to left" {
+  // These are Imperial Aramaic, Phoenician and Hebrew.
+  expect is_right_to_left(passage.split(each("𐡌𐡋𐡊 𐡔𐡋𐡌 𐡁𐡉𐡕", "𐤌𐤋𐤊 𐤔𐤋𐤌 𐤁𐤉𐤕", "1 אלף — 2 בית —")))
+}
 
 // Returns the row that has the passage's words at these positions, with its marks made visible.
 fn written(text: Str, positions: [Size], form: Form = :prose) -> Text {
-  words = passage.placed(passage.split(text), form)
+  words = placed(passage.split(text), form)
   row(positions.map(at => words[at])).join(" ").replace("\u{61c}", "A").replace("\u{200f}", "R")
 }
 

@@ -2,7 +2,6 @@
 import markup
 import unicode/wrapping
 import ./bidi { Placed }
-import ./passage
 import ./puzzle { Puzzle }
 import ./scraps
 import ./scribe { Mistake }
@@ -25,7 +24,7 @@ pub fn of(puzzle: Puzzle) -> List<Caption> {
   claim every caption in result { names_its_line(caption, scraps.break_lines(puzzle)) }
 
   lines = scraps.break_lines(puzzle)
-  words = passage.placed(puzzle.words, puzzle.form)
+  words = bidi.placed(puzzle.words, puzzle.form)
   var captions = List<Caption>()
   for index, mistake in puzzle.tree.all_mistakes() {
     invariant every caption in captions { names_its_line(caption, lines) }
@@ -42,7 +41,7 @@ pub fn of(puzzle: Puzzle) -> List<Caption> {
         :swap => [words[mistake.at + 1], first]
       },
       after: words[mistake.end()..].first_items(1),
-      is_right_to_left: passage.is_right_to_left(puzzle.words),
+      is_right_to_left: bidi.is_right_to_left(puzzle.words),
     })
   }
 

@@ -1,6 +1,5 @@
 // The passage that the librarian enters, as a row of words.
 import unicode
-import ./bidi { Placed, runs_left_to_right, runs_right_to_left }
 import ./spelling
 
 pub data Word {
@@ -116,7 +115,7 @@ fn without_direction_spans(text: Str) -> Text {
 
 // Whether this is enough to make a word. An accent or a tatweel is part of a word's spelling, so
 // `spelling.keeps` it, but on its own it's a lone mark.
-fn makes_a_word(c: Char) -> Bool {
+pub fn makes_a_word(c: Char) -> Bool {
   (unicode.is_letter(c) or unicode.is_digit(c))
     and not is_tatweel(c)
     and not unicode.is_default_ignorable(c)
@@ -139,135 +138,4 @@ pub fn Word.is_one_word(self) -> Bool {
 
 pub fn Word.has_punctuation(self) -> Bool { not @text.char_list().all(c => spelling.keeps(c)) }
 
-// Whether more of the words run from right to left than the other way. A number does neither.
-pub fn is_right_to_left(words: [Word]) -> Bool {
-  words.count(word => word.has(runs_right_to_left))
-    > words.count(word => word.has(runs_left_to_right))
-}
-
-// Returns each word with the context that it was typed in, which it keeps wherever a scribe or a
-// line break puts it. A line of verse starts afresh. In a left-to-right passage, `are_steady` is
-// enough.
-pub fn placed(words: [Word], form: Form) -> List<Placed> {
-  if not is_right_to_left(words) {
-    return words.map(word => Placed { text: word.text, context: :left_to_right })
-  }
-
-  var placed_words = List<Placed>(), context = bidi.at_row_start
-  for at, word in words {
-    if follows_line_end(words, at, form) { context = bidi.at_row_start }
-    placed_words.push(Placed { text: word.text, context })
-    context = bidi.context_after(word.text, context)
-  }
-
-  placed_words
-}
-
-// Returns, for each word, whether it can go wrong without moving any other word in print.
-//
-// A browser draws foreign words, which run against their line, as one block with any numbers that
-// follow. In Hebrew, "Windows 95" and "95 Windows" look the same, and "Windows או Linux" without
-// its middle word looks swapped too. So the block has to stay as it is, and so does the word that
-// ends it. So do brackets, since one that's paired outside a block splits it.
-//
-// The key quotes a mistake's neighbors, so they mustn't need the rest of a block to look right.
-pub fn are_steady(words: [Word]) -> List<Bool> {
-  is_foreign = are_foreign(words)
-  has_blocks = is_foreign.has(true)
-  var steady = List.filled(words.size, true), follows_block = false
-  for at, word in words {
-    if is_foreign[at] or follows_block or (has_blocks and word.has(is_bracket)) {
-      steady[at] = false
-    }
-
-    needs_block = (follows_block and word.starts_with_signed_number())
-      or (is_foreign[at] and word.ends_with_signed_number() and goes_on(words, is_foreign, at))
-    if needs_block {
-      for near in max(at - 1, 0)..min(at + 2, words.size) { steady[near] = false }
-    }
-
-    follows_block = is_foreign[at] or (follows_block and not word.has(is_directed_letter))
-  }
-
-  steady
-}
-
-// Whether the block that has the word at this position has any more words or numbers.
-fn goes_on(words: [Word], is_foreign: [Bool], at: Size) -> Bool {
-  for next in at + 1..words.size {
-    if is_foreign[next] or words[next].before_letters().any(bidi.extends_block) { return true }
-    if words[next].has(is_directed_letter) { return false }
-  }
-
-  false
-}
-
-fn are_foreign(words: [Word]) -> List<Bool> {
-  is_line_right_to_left = is_right_to_left(words)
-  var is_foreign = words.map(word => word.has(c => runs_against(c, is_line_right_to_left)))
-  if is_line_right_to_left {
-    for at in block_starts(words) { is_foreign[at] = true }
-  }
-
-  is_foreign
-}
-
-// Returns where each left-to-right block starts that a mistake could break up, because it spans a
-// bracket or reaches out of a word. Even a symbol such as a flag can start one. A flag that was
-// typed apart holds nothing in place, since `bidi.row` keeps it apart.
-fn block_starts(words: [Word]) -> List<Size> {
-  var starts = List<Size>(), start: Size? = none, is_fragile = false
-  for at, word in words {
-    if start is not none and words[at - 1..=at].any(each => each.has(makes_a_word)) {
-      is_fragile = true
-    }
-
-    for c in word.text.chars {
-      if bidi.is_right_to_left_letter(c) {
-        start = none
-      } else if start is some(first) {
-        if is_bracket(c) { is_fragile = true }
-        if is_fragile and bidi.extends_block(c) { starts.push(first) }
-      } else if bidi.context_of(c) is some(:left_to_right) {
-        start = at
-        is_fragile = false
-      }
-    }
-  }
-
-  starts
-}
-
-// A few letters, such as the modifier "ʹ", have no direction.
-fn is_directed_letter(c: Char) -> Bool { unicode.is_letter(c) and bidi.context_of(c) is not none }
-
-fn Word.before_letters(self) -> List<Char> {
-  unicode.split_prefix_where(@text, c => not is_directed_letter(c)).0.char_list()
-}
-
-fn Word.starts_with_signed_number(self) -> Bool {
-  @before_letters().any(unicode.is_digit) and @before_letters().any(bidi.is_sign)
-}
-
-// Persian digits alone don't count. In English they're drawn as 0 to 9 are, outside any block.
-fn Word.ends_with_signed_number(self) -> Bool {
-  (start, end) = unicode.split_suffix_where(@text, c => not makes_a_word(c))
-  start.char_list().last() is some(last)
-    and unicode.is_digit(last)
-    and end.char_list().any(bidi.is_sign)
-    and @has(bidi.can_start_block)
-}
-
-fn Word.has(self, is_wanted: fn(Char) -> Bool) -> Bool { @text.char_list().any(is_wanted) }
-
-fn is_bracket(c: Char) -> Bool {
-  unicode.category(c) is :open_punctuation | :close_punctuation
-}
-
-fn runs_against(c: Char, is_line_right_to_left: Bool) -> Bool {
-  if is_line_right_to_left {
-    runs_left_to_right(c) or c == bidi.left_to_right_mark
-  } else {
-    runs_right_to_left(c) or c == bidi.right_to_left_mark
-  }
-}
+pub fn Word.has(self, is_wanted: fn(Char) -> Bool) -> Bool { @text.char_list().any(is_wanted) }

@@ -1,5 +1,6 @@
 // Chooses where in a passage the scribes go wrong.
 import random { Rng }
+import ./bidi
 import ./passage { Form, Word }
 import ./scribe { Kind, Mistake }
 
@@ -55,7 +56,7 @@ pub spec fn is_on_one_line(words: [Word], mistake: Mistake) -> Bool {
 fn usable_positions(words: [Word]) -> List<Size> {
   claim every at in result { has_no_twin(words, at) and words[at].is_one_word() }
 
-  is_steady = passage.are_steady(words)
+  is_steady = bidi.are_steady(words)
   var positions = List<Size>()
   for at in 0..words.size {
     if is_steady[at] and words[at].is_one_word() and is_distinct(words, at) { positions.push(at) }

@@ -168,8 +168,8 @@ pub fn draw(puzzle: Puzzle, lines: [Line], at: Size) -> Block {
     anchor: :middle,
   }))
 
-  is_right_to_left = passage.is_right_to_left(puzzle.words)
-  words = passage.placed(puzzle.words, puzzle.form)
+  is_right_to_left = bidi.is_right_to_left(puzzle.words)
+  words = bidi.placed(puzzle.words, puzzle.form)
   number_style = Style { size: 10, color: svg.faded_ink, anchor: :end }
   var y = padding + text_size
   for line in lines {

@@ -2,6 +2,7 @@
 import markup
 import unicode
 import unicode/wrapping
+import ./bidi
 import ./passage
 
 // US Letter is 8.5 by 11 inches.
@@ -146,7 +147,7 @@ pub fn stack(blocks: [Block], gap: Int = block_gap) -> Block {
 }
 
 pub fn heading(title: Str, subtitle: Str) -> Block {
-  is_right_to_left = passage.is_right_to_left(passage.split(subtitle))
+  is_right_to_left = bidi.is_right_to_left(passage.split(subtitle))
   shapes: List<Html> = [
     text(content_width / 2, 30, title, Style { size: 36, color: red, anchor: :middle }),
     text(content_width / 2, 58, subtitle, Style { size: 18, anchor: :middle, is_right_to_left }),

@@ -5,9 +5,9 @@ import pathlib
 import re
 import zlib
 
-from harness import PAPERS, booklets_of, chromium, make_set, measure, skip_without_chromium
-from layout import FOX, numbers
-from solve import HEBREW, PASSAGES
+from layout import numbers
+from support.harness import PAPERS, booklets_of, chromium, make_set, measure, skip_without_chromium
+from support.samples import FOX, GENESIS, PASSAGES
 
 TITLE = "</title></svg><script>alert('&amp;')</script> <!-- \f\x01\r\x85  two\tspaces"
 TALL = " ".join(map(str, range(100, 700)))  # Its scraps are too tall for either paper.
@@ -74,7 +74,7 @@ def check_printing(booklet, pages, paper, margin):
 
 def main():
     skip_without_chromium()
-    for passage, level in [(PASSAGES[2], "expert"), (HEBREW, "easy")]:
+    for passage, level in [(PASSAGES[2], "expert"), (GENESIS, "easy")]:
         for booklet, pages in booklets_of(make_set(passage, level, 1, 2, "--title", TITLE), 2):
             check_drawing(booklet, pages)
 

@@ -5,16 +5,16 @@ The proofs and solve.py take a line's words in the order that they're typed. A b
 line that runs both ways, and gives it the width of whichever font has its letters.
 """
 import random
-import re
-import sys
 import unicodedata
 
-from harness import make_pages, measure, skip_without_chromium
-from solve import LEVELS, as_poem, readings
+from solve import readings
+from support.harness import make_pages, measure, report, skip_without_chromium
+from support.samples import (
+    ARABIC, ARABIC_DIGITS, DIGITS, HEBREW, LATIN, LEVELS,
+    all_alphabets, as_poem, direction_of, spell,
+)
 
 SCRAP_WIDTH = 364
-LATIN, HEBREW, ARABIC = "abcdefghik", "אבגדהוזחטי", "ابتثجحخدذر"
-DIGITS, ARABIC_DIGITS = "0123456789", "٠١٢٣٤٥٦٧٨٩"
 DIRECTION_MARKS = "\u061c\u200e\u200f\u202a\u202b\u202c\u202d\u202e\u2066\u2067\u2068\u2069"
 
 # For each line of each manuscript, this gives its ends, and its words as typed and as drawn.
@@ -40,21 +40,6 @@ document.body.textContent = JSON.stringify([...document.querySelectorAll("sectio
   [...sheet.querySelectorAll(".manuscript")].map(scrap =>
     [...scrap.querySelectorAll("text[font-size='16']")].map(measure))));
 """
-
-
-def all_alphabets():
-    """Returns ten letters from each script that Python knows, no two of which read the same."""
-    scripts = {}
-    for letter in filter(str.isalpha, map(chr, range(sys.maxunicode))):
-        script = re.split(" LETTER| CAPITAL| SMALL| SYLLAB", unicodedata.name(letter, ""))[0]
-        plain = unicodedata.normalize("NFKC", letter).casefold()
-        scripts.setdefault(script, {}).setdefault(plain, letter)
-    alphabets = [list(letters.values()) for script, letters in scripts.items() if script]
-    return [letters[:10] for letters in alphabets if len(letters) >= 10]
-
-
-def spell(number, alphabet):
-    return "".join(alphabet[int(digit)] for digit in str(number))
 
 
 def two_script_passage(own, foreign):
@@ -105,11 +90,6 @@ def mistakes(original, scrap):
     ]
 
 
-def direction_of(words):
-    kinds = [unicodedata.bidirectional(word[0]) for word in words]
-    return "rtl" if kinds.count("R") + kinds.count("AL") > kinds.count("L") else "ltr"
-
-
 def problems(manuscripts):
     original, *scraps = manuscripts
     assert original, "its lines were found"
@@ -148,9 +128,7 @@ def main():
         for (passage, level, seed, *options), manuscripts in zip(cases, drawn, strict=True)
         if (problem := next(problems(manuscripts), None))
     ]
-    if failures:
-        sys.exit(f"{failures[0]}\n{len(failures)} of {len(cases)} sheets are drawn wrong")
+    report(failures, len(cases), "sheets")
 
 
-if __name__ == "__main__":
-    main()
+main()

@@ -9,13 +9,13 @@ import re
 import sys
 import xml.etree.ElementTree as xml
 
-from harness import PAPERS, make_pages, make_set, pages_of
-from solve import GERMAN, LEVELS, PASSAGES, POEMS, SVG
+from solve import SVG
+from support.harness import PAPERS, make_pages, make_set, pages_of
+from support.samples import FOX, GERMAN, LEVELS, PASSAGES, POEMS
 
 UNITS_PER_MM = 4
 MARGIN = 10 * UNITS_PER_MM  # A printer may not reach any nearer to the edge.
 HEADER_MARGIN = 6 * UNITS_PER_MM  # The top margin is too narrow to leave a header more.
-FOX = "the quick brown fox jumps over a lazy dog and then runs home"
 
 
 class Box(collections.namedtuple("Box", "left top right bottom")):

@@ -3,8 +3,8 @@
 import pathlib
 import re
 
-from harness import PAPERS, chromium, make_pages, skip_without_chromium
-from solve import LEVELS, PASSAGES
+from support.harness import PAPERS, chromium, make_pages, skip_without_chromium
+from support.samples import LEVELS, PASSAGES
 
 
 def print_on(paper, margin, page):

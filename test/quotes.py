@@ -6,13 +6,12 @@ It also repeats layout.py's checks, with the widths that the texts really have.
 import itertools
 import random
 import string
-import sys
 import xml.etree.ElementTree as xml
 
 import layout
-from browser import ARABIC, DIGITS, HEBREW, LATIN, direction_of
-from harness import PAPERS, make_pages, make_set, measure, skip_without_chromium
-from solve import GERMAN, LEVELS, SVG
+from solve import SVG
+from support.harness import PAPERS, make_pages, make_set, measure, report, skip_without_chromium
+from support.samples import ARABIC, DIGITS, GERMAN, HEBREW, LATIN, LEVELS, direction_of
 
 # For each text of each page, this gives where its words are drawn, and its natural width.
 MEASURE = r"""
@@ -90,8 +89,7 @@ def main():
         for (svg, paper, direction, command), measured in zip(cases, drawn, strict=True)
         if (problem := next(problems(svg, measured, paper, direction), None))
     ]
-    if failures:
-        sys.exit(f"{failures[0]}\n{len(failures)} of {len(cases)} pages are drawn wrong")
+    report(failures, len(cases), "pages")
 
 
 main()

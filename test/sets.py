@@ -6,9 +6,9 @@ import re
 import xml.etree.ElementTree as xml
 
 import solve
-from harness import PAPERS, booklets_of, make_pages, make_set, pages_of
-from layout import FOX
-from solve import LEVELS, PASSAGES, POEMS, SVG, settings, texts
+from solve import SVG, settings, texts
+from support.harness import PAPERS, booklets_of, make_pages, make_set, pages_of
+from support.samples import FOX, LEVELS, PASSAGES, POEMS
 
 TITLE = "Tom & <Jerry>"
 

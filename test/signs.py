@@ -8,12 +8,11 @@ import html
 import itertools
 import random
 import re
-import sys
 import unicodedata
 
-from browser import ARABIC, ARABIC_DIGITS, DIGITS, HEBREW, LATIN, spell
-from harness import make_pages, measure, skip_without_chromium
-from solve import LEVELS, readings
+from solve import readings
+from support.harness import make_pages, measure, report, skip_without_chromium
+from support.samples import ARABIC, ARABIC_DIGITS, DIGITS, HEBREW, LATIN, LEVELS, spell
 
 # For each row of text, this gives its words, and then each character that can be seen, from left to
 # right, with the position of its word.
@@ -218,9 +217,7 @@ def main():
         for (passage, level, seed, *options), puzzle in zip(cases, drawn, strict=True)
         if (problem := next(problems(passage, **puzzle), None))
     ]
-    if failures:
-        sys.exit(f"{failures[0]}\n{len(failures)} of {len(cases)} puzzles are drawn wrong")
+    report(failures, len(cases), "puzzles")
 
 
-if __name__ == "__main__":
-    main()
+main()

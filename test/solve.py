@@ -16,37 +16,9 @@ import shutil
 import subprocess
 import xml.etree.ElementTree as xml
 
-SVG = "{http://www.w3.org/2000/svg}"
-LEVELS = ["easy", "medium", "hard", "expert"]
-HEBREW = "בראשית ברא אלהים את השמים ואת הארץ והארץ היתה תהו ובהו וחשך על פני תהום ורוח אלהים מרחפת"
-GERMAN = (
-    "Die Donaudampfschifffahrtsgesellschaft veröffentlichte außergewöhnliche Geschäftsbedingungen "
-    "betreffend internationale Personenbeförderung und die Rechtsschutzversicherungsgesellschaften "
-    "beanstandeten daraufhin sämtliche Haftungsbeschränkungen als unverhältnismäßig"
-)
-PASSAGES = [
-    "It was the best of times, it was the worst of times, it was the age of wisdom, it was the age "
-    "of foolishness, it was the epoch of belief, it was the epoch of incredulity.",
-    "one two three four five six seven eight nine ten eleven twelve 13 14 15 16 17",
-    "Row, row, row your boat — gently down the stream! Merrily, merrily: life is but a dream. "
-    "Day by day <b>Tom</b> & \"Zoë\" had had ]]> enough of {that} song, and sang no more.",
-    "row your boat " * 7,
-    HEBREW,
-    GERMAN,
-]
+from support.samples import GENESIS, LEVELS, PASSAGES, POEMS, as_poem
 
-POEMS = [
-    "\r\n\r\nTyger Tyger, burning bright,\r\n  In the forests of the night;\r\n \t\r\n\r\n"
-    "What immortal hand or eye,\rCould frame\fthy\u2028fearful\x85symmetry?\r\r",
-    "Ah, distinctly I remember,\nIt was in the bleak December;\n\n"
-    "And each separate dying ember wrought its ghost upon the floor.\n"
-    "Eagerly I wished the morrow;\n",
-    "\n".join(PASSAGES[1].split()),
-    "row your boat\n" * 7,
-    PASSAGES[0],
-    HEBREW.replace(" על ", "\nעל ").replace(" ורוח ", "\n\nורוח "),
-    GERMAN.replace(" und ", "\n\nund "),
-]
+SVG = "{http://www.w3.org/2000/svg}"
 LEADING = 21
 
 Solution = collections.namedtuple("Solution", "lines parents mistakes")
@@ -244,7 +216,7 @@ def settings(level, is_verse):
 
 def check_layout(passage, level, seed, is_verse):
     """Checks the place and the direction of the lines, and that a key can find its sheet."""
-    direction = "rtl" if passage.split() == HEBREW.split() else "ltr"
+    direction = "rtl" if passage.split() == GENESIS.split() else "ltr"
     manuscripts = groups("sheet", "manuscript")
     [places] = {
         tuple((number, text.get("x"), text.get("y")) for number, text in rows_of(scrap))
@@ -354,12 +326,6 @@ def check(passage, level, seed, is_verse=False):
     shutil.rmtree("out")
     pages.cache_clear()
     return Solution(scraps["O"], parents, mistakes)
-
-
-def as_poem(passage, rng):
-    """Breaks a passage into lines and stanzas at random, with every kind of line ending."""
-    spaces = [" "] * rng.choice([4, 20, 60]) + ["\t", "\n", "\r\n", "\r", "\n\r", "\n \n\n "]
-    return "".join(rng.choice(spaces) + word for word in passage.split(" "))
 
 
 def main():

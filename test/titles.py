@@ -1,10 +1,11 @@
 #!/usr/bin/env python3
 """Has Chromium draw titles, and checks that each is centered and ends where its reader stops."""
 import random
-import sys
 
-from browser import ARABIC, DIGITS, HEBREW, LATIN, all_alphabets, direction_of, spell
-from harness import PAPERS, make_pages, make_set, measure, pages_of, skip_without_chromium
+from support.harness import (
+    PAPERS, make_pages, make_set, measure, pages_of, report, skip_without_chromium,
+)
+from support.samples import ARABIC, DIGITS, HEBREW, LATIN, all_alphabets, direction_of, spell
 
 # For each page, this gives how far its title is off center, and where its last character is.
 MEASURE = r"""
@@ -46,8 +47,7 @@ def main():
         for (title, end), drawn in zip(cases, measure(pages, MEASURE), strict=True)
         if drawn["end"] != end or abs(drawn["offset"]) > 3
     ]
-    if failures:
-        sys.exit(f"{failures[0]}\n{len(failures)} of {len(cases)} titles are drawn wrong")
+    report(failures, len(cases), "titles")
 
 
 main()

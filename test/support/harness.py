@@ -1,4 +1,4 @@
-"""Runs the built program and Chromium for the scripts in this folder."""
+"""Runs the built program and Chromium for the scripts."""
 import html
 import json
 import os
@@ -68,3 +68,9 @@ def measure(parts, script):
     page = f"<meta charset=utf-8><body>{''.join(parts)}<script>{script}</script>"
     drawn = chromium("pages.html", page, "--dump-dom")
     return json.loads(html.unescape(re.search("<body>(.*)</body>", drawn)[1]))
+
+
+def report(failures, total, noun):
+    """Ends the script if anything was drawn wrong, with the first failure and their number."""
+    if failures:
+        sys.exit(f"{failures[0]}\n{len(failures)} of {total} {noun} are drawn wrong")

@@ -5,9 +5,9 @@ import pathlib
 import re
 import zlib
 
-from layout import numbers
 from support.harness import PAPERS, booklets_of, chromium, make_set, measure, skip_without_chromium
 from support.samples import FOX, GENESIS, PASSAGES
+from support.svg import numbers
 
 TITLE = "</title></svg><script>alert('&amp;')</script> <!-- \f\x01\r\x85  two\tspaces"
 TALL = " ".join(map(str, range(100, 700)))  # Its scraps are too tall for either paper.

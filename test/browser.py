@@ -7,12 +7,12 @@ line that runs both ways, and gives it the width of whichever font has its lette
 import random
 import unicodedata
 
-from solve import readings
 from support.harness import make_pages, measure, report, skip_without_chromium
 from support.samples import (
     ARABIC, ARABIC_DIGITS, DIGITS, HEBREW, LATIN, LEVELS,
     all_alphabets, as_poem, direction_of, spell,
 )
+from support.solver import readings
 
 SCRAP_WIDTH = 364
 DIRECTION_MARKS = "\u061c\u200e\u200f\u202a\u202b\u202c\u202d\u202e\u2066\u2067\u2068\u2069"

@@ -9,9 +9,9 @@ import re
 import sys
 import xml.etree.ElementTree as xml
 
-from solve import SVG
 from support.harness import PAPERS, make_pages, make_set, pages_of
 from support.samples import FOX, GERMAN, LEVELS, PASSAGES, POEMS
+from support.svg import SVG, numbers
 
 UNITS_PER_MM = 4
 MARGIN = 10 * UNITS_PER_MM  # A printer may not reach any nearer to the edge.
@@ -32,10 +32,6 @@ class Box(collections.namedtuple("Box", "left top right bottom")):
 def around(boxes):
     lefts, tops, rights, bottoms = zip(*boxes)
     return Box(min(lefts), min(tops), max(rights), max(bottoms))
-
-
-def numbers(text):
-    return [float(number) for number in re.findall(r"-?[\d.]+", text)]
 
 
 def words_of(element):

@@ -9,9 +9,9 @@ import string
 import xml.etree.ElementTree as xml
 
 import layout
-from solve import SVG
 from support.harness import PAPERS, make_pages, make_set, measure, report, skip_without_chromium
 from support.samples import ARABIC, DIGITS, GERMAN, HEBREW, LATIN, LEVELS, direction_of
+from support.svg import SVG
 
 # For each text of each page, this gives where its words are drawn, and its natural width.
 MEASURE = r"""

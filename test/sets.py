@@ -3,12 +3,11 @@
 import collections
 import itertools
 import re
-import xml.etree.ElementTree as xml
 
-import solve
-from solve import SVG, settings, texts
+from support.checks import settings, solve_and_check
 from support.harness import PAPERS, booklets_of, make_pages, make_set, pages_of
 from support.samples import FOX, LEVELS, PASSAGES, POEMS
+from support.svg import SVG, Pages, texts
 
 TITLE = "Tom & <Jerry>"
 
@@ -25,12 +24,12 @@ def check_puzzle(files, number, passage, level, *options):
     seed = int(re.search(r">Sheet · [\w ·]+ · seed (\S+) ·", drawn[0][0])[1])
     for pages, alone in zip(drawn, make_pages(passage, level, seed, *options), strict=True):
         assert [without_header(page, number) for page in pages] == alone
-    return seed, solve.check(passage, level, seed, "--verse" in options)
+    return seed, solve_and_check(passage, level, seed, "--verse" in options)
 
 
 def read_pages(files, name, label):
     """Returns the pages of answers or hints, once their title and footers are checked."""
-    pages = [xml.fromstring(svg) for svg in pages_of(files, name)]
+    pages = Pages(pages_of(files, name))
     assert texts(pages[0])[1] == TITLE
     for number, page in enumerate(pages, 1):
         assert texts(page)[-1] == f"{name.title()} · {label} · page {number} of {len(pages)}"

@@ -10,9 +10,9 @@ import random
 import re
 import unicodedata
 
-from solve import readings
 from support.harness import make_pages, measure, report, skip_without_chromium
 from support.samples import ARABIC, ARABIC_DIGITS, DIGITS, HEBREW, LATIN, LEVELS, spell
+from support.solver import readings
 
 # For each row of text, this gives its words, and then each character that can be seen, from left to
 # right, with the position of its word.

@@ -8,7 +8,7 @@ import random
 import string
 import xml.etree.ElementTree as xml
 
-import layout
+from support import geometry
 from support.harness import PAPERS, make_pages, make_set, measure, report, skip_without_chromium
 from support.samples import ARABIC, DIGITS, GERMAN, HEBREW, LATIN, LEVELS, direction_of
 from support.svg import SVG
@@ -53,13 +53,13 @@ def passages():
 def problems(svg, measured, paper, direction):
     root = xml.fromstring(svg)
     drawn = dict(zip(root.iter(SVG + "text"), measured, strict=True))
-    page = layout.Page(root, lambda text: drawn[text]["natural"])
-    yield from layout.problems(page, paper)
+    page = geometry.Page(root, lambda text: drawn[text]["natural"])
+    yield from geometry.problems(page, paper)
 
     for group in page.groups("mistake", "row"):
         labels = 1 if group.get("class") == "mistake" else 2
         for line in group.findall(SVG + "text")[labels:]:
-            words, box, places = layout.words_of(line), page.box(line), drawn[line]["places"]
+            words, box, places = geometry.words_of(line), page.box(line), drawn[line]["places"]
             share = (box.right - box.left) / drawn[line]["natural"]
             if " " in words and share < 0.75:
                 yield f"{words!r} is squeezed to {share:.0%}"

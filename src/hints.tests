@@ -1,6 +1,5 @@
 import ./puzzle as puzzles { Level }
-
-const alice: Str = embed "../passages/alice.txt"
+import ./samples { alice }
 
 test "every puzzle has three hints, and none mentions X" (level: Level, seed: Int) {
   hints = hints_for(puzzles.make(alice, level, seed))

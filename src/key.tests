@@ -1,6 +1,5 @@
 import ./puzzle as puzzles { Level }
-
-const alice: Str = embed "../passages/alice.txt"
+import ./samples { alice }
 
 test "the whole tree is on the first page, with each mistake once" (level: Level, seed: u32) {
   (paper, height) = each((Paper.a4, "297mm"), (Paper.letter, "279.4mm"))

@@ -2,6 +2,7 @@
 import server/scenarios {
   CommandResult, check_all_or_nothing, check_concurrent, read_file, run_command, write_file,
 }
+import ./samples { fox }
 
 const books: Str = embed "../passages/books.txt"
 
@@ -46,7 +47,6 @@ test "a seed that the program chose makes its puzzle again" with scenarios {
   })
 }
 
-const fox = "the quick brown fox jumps over a lazy dog and then runs home\n"
 const easy_one = "--out out --level easy --seed 1"
 const three_pages = "Saved sheet-1.svg, sheet-2.svg, key-1.svg in out (easy · seed 1)\n"
 

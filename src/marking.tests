@@ -1,6 +1,5 @@
 import ./puzzle_set as sets
-
-const fox = "the quick brown fox jumps over a lazy dog and then runs home"
+import ./samples { fox }
 
 test "a class of thirty takes one page, and the largest set two, on either paper" {
   (count, page_count) = each((30, 1), (60, 2))

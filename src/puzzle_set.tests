@@ -1,5 +1,4 @@
-const fox = "the quick brown fox jumps over a lazy dog and then runs home"
-const alphabet = "a b c d e f g h i j k l m n o p q r s t u v w x y z"
+import ./samples { alphabet, fox }
 
 fn PuzzleSet.seeds(self) -> List<Int> { @puzzles.map(each => each.seed) }
 

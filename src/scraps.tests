@@ -1,6 +1,5 @@
 import ./puzzle as puzzles { Level }
-
-const alice: Str = embed "../passages/alice.txt"
+import ./samples { alice }
 
 test "the lines hold the whole passage, fit, and split no swap" (level: Level, seed: u32) {
   made = puzzles.make(alice, level, seed)

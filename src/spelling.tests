@@ -1,4 +1,6 @@
+import random
 import ./passage
+import ./puzzle
 
 fn ids(text: Str) -> List<Int> { passage.split(text).map(word => word.id) }
 
@@ -37,4 +39,25 @@ test "beside other scripts, no two letters of one script become the same" {
 
   alone = ids(letters)
   expect ids("{letters} z ж λ")[..alone.size] == alone
+}
+
+// The letters in each group look alike, as capitals or as small letters, and are from different
+// scripts. The first is Latin.
+const alike =
+  "aаα bвβ cс dԁ eеε fϝ hнη iіι jјϳ kкκ mмμ nν oоο pрρ qԛ sѕ tтτ vѵ wԝ xхχ yуυ zζ ëё ïїϊ óό"
+
+test "no mistake falls within two words of a lookalike" (seed: u32) {
+  groups = alike.words().map(group => group.char_list())
+  var rng = random.new(seed)
+  for group in groups {
+    // Two words, one or two apart, differ just in the script of one letter, and maybe in its case.
+    pair = rng.sample(group, 2).map(c => if rng.chance(0.5) { unicode.upper_char(c) } else { c })
+    (first, gap) = (rng.between(0, 9), rng.between(1, 2))
+    var words = List.filled_by(12, at => "{at}")
+    words[first] = "{pair[0]}1"
+    words[first + gap] = "{pair[1]}1"
+    for mistake in puzzle.make(words.join(" "), :easy, seed).tree.all_mistakes() {
+      expect not mistake.covers(first) and not mistake.covers(first + gap)
+    }
+  }
 }

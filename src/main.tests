@@ -5,36 +5,67 @@ import server/scenarios {
 import ./samples { fox }
 
 const books: Str = embed "../passages/books.txt"
+const easy_one = "--out out --level easy --seed 1"
 
 fn with_tool(scene: fn()) {
   scenarios.run(main, autostart: false, files: [("in", books)], scene)
 }
 
+fn saved(path: Str) -> Text { read_file(path) else panic("it was saved") }
+
+// How a run ends that saves a sheet of two pages and a key of one.
+fn three_pages(label: Str, folder: Str = "out") -> CommandResult {
+  CommandResult { stdout: "Saved sheet-1.svg, sheet-2.svg, key-1.svg in {folder} ({label})\n" }
+}
+
+fn too_repetitive() -> CommandResult {
+  CommandResult {
+    exit_code: 1,
+    stderr: "scribes: the passage repeats itself too much for its mistakes to be told apart\n",
+  }
+}
+
+// Expects a run to fail with this code, and to save no sheet. Returns its message.
+fn refusal(command: Str, input: Str, exit_code: Int) -> Text {
+  ran = run_command(command, input: input)
+  expect ran.exit_code == exit_code and ran.stdout == ""
+  expect read_file("out/sheet-1.svg") is none and read_file("out/01-sheet-1.svg") is none
+  ran.stderr
+}
+
+// Expects the passage to be refused as too short.
+fn expect_room_for(mistakes: Int, passage: Str, command: Str = easy_one) {
+  expect refusal(command, passage, exit_code: 1).contains("room for {mistakes} mistakes")
+}
+
+// Makes an easy puzzle, and returns the first page of its sheet.
+fn easy_sheet(passage: Str, seed: Int) -> Text {
+  expect run_command("--out out --level easy --seed {seed}", input: "{passage}\n")
+    == three_pages("easy · seed {seed}")
+  saved("out/sheet-1.svg")
+}
+
 test "the same passage and seed make the same pages, from a file or a pipe" with scenarios {
   with_tool(() => {
-    expect run_command("in -o a --level easy --seed 7") == CommandResult {
-      stdout: "Saved sheet-1.svg, sheet-2.svg, key-1.svg in a (easy · seed 7)\n",
-    }
+    expect run_command("in -o a --level easy --seed 7") == three_pages("easy · seed 7", folder: "a")
 
     expect run_command("-o b --level easy --seed 7", input: books).exit_code == 0
     expect run_command("in -o c --level easy --seed 8").exit_code == 0
-    expect read_file("a/sheet-1.svg") == read_file("b/sheet-1.svg")
-    expect read_file("a/sheet-1.svg") != read_file("c/sheet-1.svg")
+    expect saved("a/sheet-1.svg") == saved("b/sheet-1.svg")
+    expect saved("a/sheet-1.svg") != saved("c/sheet-1.svg")
   })
 }
 
 test "a dash names standard input, a seed can be negative, and a second run changes no page"
     with scenarios {
   with_tool(() => {
-    expect run_command("- -o out --seed -5", input: fox) == CommandResult {
-      stdout: "Saved sheet-1.svg, sheet-2.svg, key-1.svg in out (medium · seed -5)\n",
-    }
+    expect run_command("- -o out --seed -5", input: fox) == three_pages("medium · seed -5")
 
     paths = ["out/sheet-1.svg", "out/sheet-2.svg", "out/key-1.svg"]
-    first = paths.map(path => read_file(path) else panic("it was saved"))
+    first = paths.map(saved)
     ran = run_command("-o out -l easy --seed 1", input: fox)
     expect ran.exit_code == 3 and ran.stdout == "" and ran.stderr.contains("already exists")
-    expect paths.map(path => read_file(path) else panic("it was saved")) == first
+    expect paths.map(saved) == first
   })
 }
 
@@ -43,12 +74,9 @@ test "a seed that the program chose makes its puzzle again" with scenarios {
     printed = run_command("in -o a").stdout
     seed = printed.cut_last(' ').1 else panic("it prints the seed last")
     expect run_command("in -o b --seed {seed.trim_suffix(")\n")}").exit_code == 0
-    expect read_file("a/sheet-1.svg") == read_file("b/sheet-1.svg")
+    expect saved("a/sheet-1.svg") == saved("b/sheet-1.svg")
   })
 }
-
-const easy_one = "--out out --level easy --seed 1"
-const three_pages = "Saved sheet-1.svg, sheet-2.svg, key-1.svg in out (easy · seed 1)\n"
 
 test "pages are A4, unless US Letter is asked for" with scenarios {
   (option, size) = each(
@@ -58,36 +86,28 @@ test "pages are A4, unless US Letter is asked for" with scenarios {
   )
 
   with_tool(() => {
-    expect run_command(easy_one + option, input: fox) == CommandResult { stdout: three_pages }
-    for name in ["sheet-1", "sheet-2", "key-1"] {
-      expect read_file("out/{name}.svg") is some(page) and page.contains(size)
-    }
+    expect run_command(easy_one + option, input: fox) == three_pages("easy · seed 1")
+    for name in ["sheet-1", "sheet-2", "key-1"] { expect saved("out/{name}.svg").contains(size) }
   })
 }
 
 test "any other paper is refused, and nothing is saved" with scenarios {
   with_tool(() => {
-    ran = run_command("{easy_one} --paper legal", input: fox)
-    expect ran.exit_code == 2 and ran.stdout == ""
-    expect ran.stderr.contains("a4") and ran.stderr.contains("letter")
-    expect read_file("out/sheet-1.svg") is none
+    message = refusal("{easy_one} --paper legal", fox, exit_code: 2)
+    expect message.contains("a4") and message.contains("letter")
   })
 }
 
 test "a word beside its lookalike in another script leaves no room for a mistake" with scenarios {
   // The third word is Cyrillic in the first passage, and Greek in the last.
   passage = "one two {each("сор cop", "cop cop", "ΤΟ TO")} three four five\n"
-  with_tool(() => {
-    ran = run_command(easy_one, input: passage)
-    expect ran.exit_code == 1 and ran.stdout == "" and ran.stderr.contains("room for 3 mistakes")
-  })
+  with_tool(() => expect_room_for(3, passage))
 }
 
 test "lookalikes are printed as typed, and aren't swapped" with scenarios {
-  passage = "The Russian word сор cop in English looks just the same on paper\n"
+  passage = "The Russian word сор cop in English looks just the same on paper"
   with_tool(() => {
-    expect run_command(easy_one, input: passage) == CommandResult { stdout: three_pages }
-    sheet = read_file("out/sheet-1.svg") else panic("it was saved")
+    sheet = easy_sheet(passage, 1)
     expect sheet.count("сор") == 5 and not sheet.contains("cop сор")
   })
 }
@@ -97,9 +117,9 @@ test "a Hebrew title is centered and runs from right to left, on the sheet and t
   passage = "בראשית ברא אלהים את השמים ואת הארץ והארץ היתה תהו ובהו\n"
   with_tool(() => {
     expect run_command("{easy_one} --title 'מי העתיק ממי?'", input: passage)
-      == CommandResult { stdout: three_pages }
+      == three_pages("easy · seed 1")
     for name in ["sheet-1", "key-1"] {
-      page = read_file("out/{name}.svg") else panic("it was saved")
+      page = saved("out/{name}.svg")
       tag = page.cut_text(">מי העתיק ממי?<").0.cut_last('<').1 else panic("it has a tag")
       expect tag.contains(`direction="rtl"`) and tag.contains(`text-anchor="middle"`)
     }
@@ -110,8 +130,8 @@ test "the key squeezes no line of several words below three quarters" with scena
   passage = "Die Donaudampfschifffahrtsgesellschaft veröffentlichte außergewöhnliche "
     + "Geschäftsbedingungen betreffend internationale Personenbeförderung\n"
   with_tool(() => {
-    expect run_command(easy_one, input: passage) == CommandResult { stdout: three_pages }
-    page = read_file("out/key-1.svg") else panic("it was saved")
+    expect run_command(easy_one, input: passage) == three_pages("easy · seed 1")
+    page = saved("out/key-1.svg")
     for rest in page.split_text(`textLength="`).list()[1..] {
       width = rest.cut('"').0.to_int() else panic("it's a number")
       words = rest.cut_text("</text>").0.split('<').map(part => part.cut('>').1 else "").join("")
@@ -128,10 +148,7 @@ test "input that can't make a puzzle is refused, and nothing is saved" with scen
         + "Each takes about two words, with spaces between them\n",
     }
 
-    expect run_command("-o a", input: "la la di ".repeat(6) + "la la") == CommandResult {
-      exit_code: 1,
-      stderr: "scribes: the passage repeats itself too much for its mistakes to be told apart\n",
-    }
+    expect run_command("-o a", input: "la la di ".repeat(6) + "la la") == too_repetitive()
 
     expect run_command("x -o a")
       == CommandResult { exit_code: 2, stderr: "scribes: \"x\": no such file or folder\n" }
@@ -199,7 +216,7 @@ test "a set prints its size, and its first and last seeds" with scenarios {
     expect run_command("--out out {options}", input: passage)
       == CommandResult { stdout: "Saved {printed}\n" }
     for name in ["01-sheet-1", "01-sheet-2", "01-key-1"] {
-      expect read_file("out/{name}.svg") is some(page) and page.contains(">Puzzle 1<")
+      expect saved("out/{name}.svg").contains(">Puzzle 1<")
     }
 
     expect read_file("out/sheet-1.svg") is none
@@ -208,7 +225,7 @@ test "a set prints its size, and its first and last seeds" with scenarios {
 
 // Returns the words of each text in each of a page's groups of this class.
 fn groups_in(path: Str, class: Str) -> List<List<Text>> {
-  page = read_file(path) else panic("it was saved")
+  page = saved(path)
   page.split_text("<g class='{class}'>")
     .list()[1..]
     .map(rest => texts_in(rest.cut_text("</g>\n").0))
@@ -251,8 +268,8 @@ test "the sheets are bound for the visitors, and all the rest for the librarian"
       ("visitors", "01-sheet-1 01-sheet-2 02-sheet-1 02-sheet-2"),
       ("librarian", "answers-1 hints-1 01-key-1 02-key-1"),
     ] {
-      pages = names.words().map(name => read_file("out/{name}.svg") else panic("it was saved"))
-      file = read_file("out/{reader}.html") else panic("it was saved")
+      pages = names.words().map(name => saved("out/{name}.svg"))
+      file = saved("out/{reader}.html")
       expect file.cut_text("</style>\n").1 == pages.join("")
     }
   })
@@ -260,11 +277,10 @@ test "the sheets are bound for the visitors, and all the rest for the librarian"
 
 test "without a count, there's one puzzle with no number" with scenarios {
   with_tool(() => {
-    expect run_command("--out out --level easy --seed 2", input: fox) == CommandResult {
-      stdout: "Saved sheet-1.svg, sheet-2.svg, key-1.svg in out (easy · seed 2)\n",
-    }
+    expect run_command("--out out --level easy --seed 2", input: fox)
+      == three_pages("easy · seed 2")
 
-    expect read_file("out/sheet-1.svg") is some(page) and not page.contains("Puzzle 1")
+    expect not saved("out/sheet-1.svg").contains("Puzzle 1")
   })
 }
 
@@ -273,16 +289,14 @@ test "a set starts from a seed that the program chose" with scenarios {
     printed = run_command("in -o a --count 2").stdout
     seeds = printed.cut_text("seeds ").1 else panic("it prints the seeds")
     expect run_command("in -o b --count 2 --seed {seeds.cut(' ').0}").exit_code == 0
-    expect read_file("a/02-sheet-1.svg") is some(page) and read_file("b/02-sheet-1.svg") == page
+    expect saved("a/02-sheet-1.svg") == saved("b/02-sheet-1.svg")
   })
 }
 
 test "any other count is refused, with the range" with scenarios {
   count = each("61", "0", "-1", "ten", "1.5", "''", "99999999999999999999", "-x", "")
   with_tool(() => {
-    ran = run_command("{easy_one} --count {count}", input: fox)
-    expect ran.exit_code == 2 and ran.stdout == "" and ran.stderr.contains("from 1 to 60")
-    expect read_file("out/01-sheet-1.svg") is none
+    expect refusal("{easy_one} --count {count}", fox, exit_code: 2).contains("from 1 to 60")
   })
 }
 
@@ -293,10 +307,7 @@ test "a set is refused as its seed is, even after some puzzles, and nothing is s
 
   with_tool(() => {
     expect run_command("--out out --level medium --seed {seed} --count 5", input: passage)
-      == CommandResult {
-        exit_code: 1,
-        stderr: "scribes: the passage repeats itself too much for its mistakes to be told apart\n",
-      }
+      == too_repetitive()
 
     expect read_file("out/01-sheet-1.svg") is none
   })
@@ -305,9 +316,8 @@ test "a set is refused as its seed is, even after some puzzles, and nothing is s
 test "a set leaves a folder that has anything in it alone" with scenarios {
   with_tool(() => {
     write_file("out/notes.txt", "keep me\n")
-    ran = run_command("{easy_one} --count 2", input: fox)
-    expect ran.exit_code == 3 and ran.stdout == "" and ran.stderr.contains("new or empty")
-    expect read_file("out/notes.txt") == "keep me\n" and read_file("out/01-sheet-1.svg") is none
+    expect refusal("{easy_one} --count 2", fox, exit_code: 3).contains("new or empty")
+    expect read_file("out/notes.txt") == "keep me\n"
   })
 }
 
@@ -319,7 +329,7 @@ test "a kill, a power cut or a failing disk leaves all of a set or none" with sc
 // Returns what's beside each row of each manuscript on these pages: its number, ">" if it has none,
 // or "_" for a gap.
 fn margins(pages: Str) -> List<Text> {
-  drawn = pages.words().map(name => read_file("out/{name}.svg") else panic("it was saved")).join("")
+  drawn = pages.words().map(name => saved("out/{name}.svg")).join("")
   drawn.split_text("<g class='manuscript'>")[1..].map(rest => margin(rest.cut_text("</g>\n").0))
 }
 
@@ -340,15 +350,14 @@ fn margin(scrap: Str) -> Text {
 }
 
 fn has_foot(page: Str, words: Str) -> Bool {
-  read_file("out/{page}.svg") is some(drawn) and drawn.contains(">{words} · page 1 of ")
+  saved("out/{page}.svg").contains(">{words} · page 1 of ")
 }
 
 test "a poem keeps its lines and its stanzas, on every manuscript" with scenarios {
   poem = tyger.replace("skies", "skies.") + "\n"
   with_tool(() => {
-    expect run_command("--out out --verse --level easy --seed 1", input: poem) == CommandResult {
-      stdout: "Saved sheet-1.svg, sheet-2.svg, key-1.svg in out (easy · verse · seed 1)\n",
-    }
+    expect run_command("--out out --verse --level easy --seed 1", input: poem)
+      == three_pages("easy · verse · seed 1")
 
     expect margins("sheet-1 sheet-2") == List.filled(5, "1 2 3 4 _ 5 6 7 8")
     expect groups_in("out/sheet-1.svg", "manuscript")[0][..5]
@@ -372,7 +381,7 @@ test "a poem's line endings, indentation and extra blank lines make no differenc
 
     expect run_command("--out tidy {options}", input: tyger.replace("skies", "skies.")).exit_code
       == 0
-    expect read_file("out/visitors.html") is some(file) and read_file("tidy/visitors.html") == file
+    expect saved("out/visitors.html") == saved("tidy/visitors.html")
   })
 }
 
@@ -396,9 +405,8 @@ test "short lines each take a line in verse" with scenarios {
 
 test "without --verse, short lines are run together" with scenarios {
   with_tool(() => {
-    expect run_command("--out out --level easy --seed 2", input: buckle) == CommandResult {
-      stdout: "Saved sheet-1.svg, sheet-2.svg, key-1.svg in out (easy · seed 2)\n",
-    }
+    expect run_command("--out out --level easy --seed 2", input: buckle)
+      == three_pages("easy · seed 2")
 
     expect groups_in("out/sheet-1.svg", "manuscript")[0][2].starts_with("One, two, Buckle my")
   })
@@ -423,37 +431,14 @@ test "a set can be in verse, where a long line runs on in every copy" with scena
 test "a poem can be one line, with no line ending" with scenarios {
   with_tool(() => {
     expect run_command("--out out --verse --level easy --seed 2", input: fox.trim())
-      == CommandResult {
-        stdout: "Saved sheet-1.svg, sheet-2.svg, key-1.svg in out (easy · verse · seed 2)\n",
-      }
+      == three_pages("easy · verse · seed 2")
 
     expect margins("sheet-1 sheet-2") == List.filled(5, "1 >")
   })
 }
 
 test "a poem that's too short is refused, and nothing is saved" with scenarios {
-  with_tool(() => {
-    ran = run_command("{easy_one} --verse", input: "Come, my friend,\ngo away.\n")
-    expect ran.exit_code == 1 and ran.stdout == "" and ran.stderr.contains("room for 3 mistakes")
-    expect read_file("out/sheet-1.svg") is none
-  })
-}
-
-fn expect_room_for_three(passage: Str) {
-  with_tool(() => {
-    ran = run_command(easy_one, input: "{passage}\n")
-    expect ran.exit_code == 1 and ran.stdout == "" and ran.stderr.contains("room for 3 mistakes")
-  })
-}
-
-// Makes an easy puzzle, and returns the first page of its sheet.
-fn easy_sheet(passage: Str, seed: Int) -> Text {
-  expect run_command("--out out --level easy --seed {seed}", input: "{passage}\n")
-    == CommandResult {
-      stdout: "Saved sheet-1.svg, sheet-2.svg, key-1.svg in out (easy · seed {seed})\n",
-    }
-
-  read_file("out/sheet-1.svg") else panic("it was saved")
+  with_tool(() => expect_room_for(3, "Come, my friend,\ngo away.\n", "{easy_one} --verse"))
 }
 
 test "every manuscript has the Quran's pause marks" with scenarios {
@@ -464,7 +449,8 @@ test "every manuscript has the Quran's pause marks" with scenarios {
 }
 
 test "a lone tatweel or pause mark leaves no room for a mistake" with scenarios {
-  expect_room_for_three("واحد اثنان \u{640} ثلاثة أربعة \u{6da} خمسة ستة")
+  passage = "واحد اثنان \u{640} ثلاثة أربعة \u{6da} خمسة ستة\n"
+  with_tool(() => expect_room_for(3, passage))
 }
 
 test "a number with a no-break space is on every manuscript as it was typed" with scenarios {
@@ -473,7 +459,8 @@ test "a number with a no-break space is on every manuscript as it was typed" wit
 }
 
 test "a number with a no-break space leaves no room for a mistake" with scenarios {
-  expect_room_for_three("We keep 25\u{202f}000 old\u{a0}books here")
+  passage = "We keep 25\u{202f}000 old\u{a0}books here\n"
+  with_tool(() => expect_room_for(3, passage))
 }
 
 const nobody = "I’m Nobody! Who are you?\nAre you—Nobody—too?\nThen there’s a pair of us!\n"
@@ -483,16 +470,16 @@ test "no mistake on Dickinson's key has words that a dash joins" with scenarios 
   with_tool(() => {
     expect run_command("--out out --verse --level hard --seed 1 --count 1", input: nobody)
       == CommandResult { stdout: "Saved 1 puzzle in out (hard · verse · seed 1)\n" }
-    page = read_file("out/01-key-1.svg") else panic("it was saved")
+    page = saved("out/01-key-1.svg")
     marked = page.split_text("<tspan ")[1..].map(rest => "{rest.cut_text("</tspan>").0}")
     expect not marked.is_empty() and not marked.any(words => words.contains("—"))
   })
 }
 
 test "words that a dash joins leave no room for a mistake" with scenarios {
-  expect_room_for_three(
-    "well-known one—two three—four five—six 1914–1918 seven--eight nine--ten up--down Frog—"
-  )
+  passage =
+    "well-known one—two three—four five—six 1914–1918 seven--eight nine--ten up--down Frog—\n"
+  with_tool(() => expect_room_for(3, passage))
 }
 
 // test/signs.py checks how a browser draws these.
@@ -512,37 +499,28 @@ test "a passage in Hebrew can have a flag near a number" with scenarios {
   with_tool(() => { expect easy_sheet(passage, 8).count("🇮🇱") == 5 })
 }
 
-// Expects an exit code, a message that has these words, and no folder.
-fn expect_refusal(command: Str, input: Str, exit_code: Int, words: Str) {
-  with_tool(() => {
-    ran = run_command(command, input: input)
-    expect ran.exit_code == exit_code and ran.stdout == "" and ran.stderr.contains(words)
-    expect read_file("out/sheet-1.svg") is none and read_file("out/01-sheet-1.svg") is none
-  })
-}
-
 test "a foreign word, its number and the next word leave no room for a mistake" with scenarios {
-  expect_refusal(
-    easy_one,
-    "one two תהלים 23 chapter three four five six\n",
-    1,
-    "room for 3 mistakes",
-  )
+  with_tool(() => expect_room_for(3, "one two תהלים 23 chapter three four five six\n"))
 }
 
 test "nor does the word beside a foreign number with a sign" with scenarios {
-  expect_refusal(easy_one, "the sign says ٧٠٪ خصم on it now\n", 1, "room for 2 mistakes")
+  with_tool(() => expect_room_for(2, "the sign says ٧٠٪ خصم on it now\n"))
 }
 
 test "a poem with nothing to see has no room for a mistake" with scenarios {
-  expect_refusal("{easy_one} --verse", "\u{feff}\r\n \u{200b}\n", 1, "room for 0 mistakes")
+  with_tool(() => expect_room_for(0, "\u{feff}\r\n \u{200b}\n", "{easy_one} --verse"))
 }
 
 test "UTF-16 is refused, even without a byte-order mark" with scenarios {
   utf16 = "one two three four five six seven\n".char_list().map(c => "{c}\u{0}").join("")
-  expect_refusal(easy_one, utf16, 2, "UTF-8")
+  with_tool(() => {
+    expect refusal(easy_one, utf16, exit_code: 2).contains("UTF-8")
+  })
 }
 
 test "the folder above --out has to exist" with scenarios {
-  expect_refusal("--out no/such --level easy --seed 1", fox, 3, "The folder above it has to exist")
+  with_tool(() => {
+    expect refusal("--out no/such --level easy --seed 1", fox, exit_code: 3)
+      .contains("The folder above it has to exist")
+  })
 }

@@ -7,11 +7,25 @@ import ./samples { fox }
 const books: Str = embed "../passages/books.txt"
 const easy_one = "--out out --level easy --seed 1"
 
+const tyger = """
+  Tyger Tyger, burning bright,
+  In the forests of the night;
+  What immortal hand or eye,
+  Could frame thy fearful symmetry?
+
+  In what distant deeps or skies
+  Burnt the fire of thine eyes?
+  On what wings dare he aspire?
+  What the hand, dare seize the fire?
+  """
+
+const one_tyger = "--level hard --seed 3 --count 1 --paper letter --title 'The Tyger'"
+
+// Running the command
+
 fn with_tool(scene: fn()) {
   scenarios.run(main, autostart: false, files: [("in", books)], scene)
 }
-
-fn saved(path: Str) -> Text { read_file(path) else panic("it was saved") }
 
 // How a run ends that saves a sheet of two pages and a key of one.
 fn three_pages(label: Str, folder: Str = "out") -> CommandResult {
@@ -45,6 +59,53 @@ fn easy_sheet(passage: Str, seed: Int) -> Text {
   saved("out/sheet-1.svg")
 }
 
+// Reading the pages
+
+fn saved(path: Str) -> Text { read_file(path) else panic("it was saved") }
+
+// Returns the words of each text in each of a page's groups of this class.
+fn groups_in(path: Str, class: Str) -> List<List<Text>> {
+  page = saved(path)
+  page.split_text("<g class='{class}'>")
+    .list()[1..]
+    .map(rest => texts_in(rest.cut_text("</g>\n").0))
+}
+
+fn texts_in(group: Str) -> List<Text> {
+  group.split_text("</text>")
+    .filter_map(part => part.cut_last('>').1.map(words => "{words}"))
+    .filter(words => not words.is_blank())
+}
+
+// Returns what's beside each row of each manuscript on these pages: its number, ">" if it has none,
+// or "_" for a gap.
+fn margins(pages: Str) -> List<Text> {
+  drawn = pages.words().map(name => saved("out/{name}.svg")).join("")
+  drawn.split_text("<g class='manuscript'>")[1..].map(rest => margin(rest.cut_text("</g>\n").0))
+}
+
+fn margin(scrap: Str) -> Text {
+  var rows = List<Text>()
+  for text in scrap.split_text("<text ")[2..] {
+    y = text.cut_text(` y="`).1?.cut('"').0.to_int() else panic("it has a baseline")
+    row = (y - 36) / 21
+    rows.grow_to(row + 1, "_")
+    if text.contains(`font-size="10"`) {
+      rows[row] = texts_in(text)[0]
+    } else if rows[row] == "_" {
+      rows[row] = ">"
+    }
+  }
+
+  rows.join(" ")
+}
+
+fn has_foot(page: Str, words: Str) -> Bool {
+  saved("out/{page}.svg").contains(">{words} · page 1 of ")
+}
+
+// One puzzle
+
 test "the same passage and seed make the same pages, from a file or a pipe" with scenarios {
   with_tool(() => {
     expect run_command("in -o a --level easy --seed 7") == three_pages("easy · seed 7", folder: "a")
@@ -56,25 +117,21 @@ test "the same passage and seed make the same pages, from a file or a pipe" with
   })
 }
 
-test "a dash names standard input, a seed can be negative, and a second run changes no page"
-    with scenarios {
-  with_tool(() => {
-    expect run_command("- -o out --seed -5", input: fox) == three_pages("medium · seed -5")
-
-    paths = ["out/sheet-1.svg", "out/sheet-2.svg", "out/key-1.svg"]
-    first = paths.map(saved)
-    ran = run_command("-o out -l easy --seed 1", input: fox)
-    expect ran.exit_code == 3 and ran.stdout == "" and ran.stderr.contains("already exists")
-    expect paths.map(saved) == first
-  })
-}
-
 test "a seed that the program chose makes its puzzle again" with scenarios {
   with_tool(() => {
     printed = run_command("in -o a").stdout
     seed = printed.cut_last(' ').1 else panic("it prints the seed last")
     expect run_command("in -o b --seed {seed.trim_suffix(")\n")}").exit_code == 0
     expect saved("a/sheet-1.svg") == saved("b/sheet-1.svg")
+  })
+}
+
+test "without a count, there's one puzzle with no number" with scenarios {
+  with_tool(() => {
+    expect run_command("--out out --level easy --seed 2", input: fox)
+      == three_pages("easy · seed 2")
+
+    expect not saved("out/sheet-1.svg").contains("Puzzle 1")
   })
 }
 
@@ -88,27 +145,6 @@ test "pages are A4, unless US Letter is asked for" with scenarios {
   with_tool(() => {
     expect run_command(easy_one + option, input: fox) == three_pages("easy · seed 1")
     for name in ["sheet-1", "sheet-2", "key-1"] { expect saved("out/{name}.svg").contains(size) }
-  })
-}
-
-test "any other paper is refused, and nothing is saved" with scenarios {
-  with_tool(() => {
-    message = refusal("{easy_one} --paper legal", fox, exit_code: 2)
-    expect message.contains("a4") and message.contains("letter")
-  })
-}
-
-test "a word beside its lookalike in another script leaves no room for a mistake" with scenarios {
-  // The third word is Cyrillic in the first passage, and Greek in the last.
-  passage = "one two {each("сор cop", "cop cop", "ΤΟ TO")} three four five\n"
-  with_tool(() => expect_room_for(3, passage))
-}
-
-test "lookalikes are printed as typed, and aren't swapped" with scenarios {
-  passage = "The Russian word сор cop in English looks just the same on paper"
-  with_tool(() => {
-    sheet = easy_sheet(passage, 1)
-    expect sheet.count("сор") == 5 and not sheet.contains("cop сор")
   })
 }
 
@@ -140,6 +176,8 @@ test "the key squeezes no line of several words below three quarters" with scena
   })
 }
 
+// Wrong input and options
+
 test "input that can't make a puzzle is refused, and nothing is saved" with scenarios {
   with_tool(() => {
     expect run_command("-o a", input: "Call me Ishmael.") == CommandResult {
@@ -159,6 +197,29 @@ test "input that can't make a puzzle is refused, and nothing is saved" with scen
   })
 }
 
+test "UTF-16 is refused, even without a byte-order mark" with scenarios {
+  utf16 = "one two three four five six seven\n".char_list().map(c => "{c}\u{0}").join("")
+  with_tool(() => {
+    expect refusal(easy_one, utf16, exit_code: 2).contains("UTF-8")
+  })
+}
+
+test "any other paper is refused, and nothing is saved" with scenarios {
+  with_tool(() => {
+    message = refusal("{easy_one} --paper legal", fox, exit_code: 2)
+    expect message.contains("a4") and message.contains("letter")
+  })
+}
+
+test "any other count is refused, with the range" with scenarios {
+  count = each("61", "0", "-1", "ten", "1.5", "''", "99999999999999999999", "-x", "")
+  with_tool(() => {
+    expect refusal("{easy_one} --count {count}", fox, exit_code: 2).contains("from 1 to 60")
+  })
+}
+
+// Saving
+
 test "a folder that has anything in it is left alone" with scenarios {
   with_tool(() => {
     write_file("a/sheet-1.svg", "mine")
@@ -172,6 +233,34 @@ test "a folder that has anything in it is left alone" with scenarios {
   })
 }
 
+test "a dash names standard input, a seed can be negative, and a second run changes no page"
+    with scenarios {
+  with_tool(() => {
+    expect run_command("- -o out --seed -5", input: fox) == three_pages("medium · seed -5")
+
+    paths = ["out/sheet-1.svg", "out/sheet-2.svg", "out/key-1.svg"]
+    first = paths.map(saved)
+    ran = run_command("-o out -l easy --seed 1", input: fox)
+    expect ran.exit_code == 3 and ran.stdout == "" and ran.stderr.contains("already exists")
+    expect paths.map(saved) == first
+  })
+}
+
+test "a set leaves a folder that has anything in it alone" with scenarios {
+  with_tool(() => {
+    write_file("out/notes.txt", "keep me\n")
+    expect refusal("{easy_one} --count 2", fox, exit_code: 3).contains("new or empty")
+    expect read_file("out/notes.txt") == "keep me\n"
+  })
+}
+
+test "the folder above --out has to exist" with scenarios {
+  with_tool(() => {
+    expect refusal("--out no/such --level easy --seed 1", fox, exit_code: 3)
+      .contains("The folder above it has to exist")
+  })
+}
+
 test "two runs at once don't mix their pages" with scenarios {
   with_tool(() => check_concurrent("in -o a -l easy --seed 1", "in -o a -l easy --seed 2", busy: [
     "busy",
@@ -182,19 +271,12 @@ test "a kill, a power cut or a failing disk leaves all the pages or none" with s
   with_tool(() => check_all_or_nothing("in -o a -l easy --seed 1"))
 }
 
-const tyger = """
-  Tyger Tyger, burning bright,
-  In the forests of the night;
-  What immortal hand or eye,
-  Could frame thy fearful symmetry?
+test "a kill, a power cut or a failing disk leaves all of a set or none" with scenarios {
+  set_time_limit(120s)
+  with_tool(() => check_all_or_nothing("in -o a -l easy --seed 1 --count 2"))
+}
 
-  In what distant deeps or skies
-  Burnt the fire of thine eyes?
-  On what wings dare he aspire?
-  What the hand, dare seize the fire?
-  """
-
-const one_tyger = "--level hard --seed 3 --count 1 --paper letter --title 'The Tyger'"
+// Sets
 
 test "a set prints its size, and its first and last seeds" with scenarios {
   (options, passage, printed) = each(
@@ -223,18 +305,13 @@ test "a set prints its size, and its first and last seeds" with scenarios {
   })
 }
 
-// Returns the words of each text in each of a page's groups of this class.
-fn groups_in(path: Str, class: Str) -> List<List<Text>> {
-  page = saved(path)
-  page.split_text("<g class='{class}'>")
-    .list()[1..]
-    .map(rest => texts_in(rest.cut_text("</g>\n").0))
-}
-
-fn texts_in(group: Str) -> List<Text> {
-  group.split_text("</text>")
-    .filter_map(part => part.cut_last('>').1.map(words => "{words}"))
-    .filter(words => not words.is_blank())
+test "a set starts from a seed that the program chose" with scenarios {
+  with_tool(() => {
+    printed = run_command("in -o a --count 2").stdout
+    seeds = printed.cut_text("seeds ").1 else panic("it prints the seeds")
+    expect run_command("in -o b --count 2 --seed {seeds.cut(' ').0}").exit_code == 0
+    expect saved("a/02-sheet-1.svg") == saved("b/02-sheet-1.svg")
+  })
 }
 
 test "a row of answers has its number, its seed and each copy's parent, with X's last"
@@ -275,31 +352,6 @@ test "the sheets are bound for the visitors, and all the rest for the librarian"
   })
 }
 
-test "without a count, there's one puzzle with no number" with scenarios {
-  with_tool(() => {
-    expect run_command("--out out --level easy --seed 2", input: fox)
-      == three_pages("easy · seed 2")
-
-    expect not saved("out/sheet-1.svg").contains("Puzzle 1")
-  })
-}
-
-test "a set starts from a seed that the program chose" with scenarios {
-  with_tool(() => {
-    printed = run_command("in -o a --count 2").stdout
-    seeds = printed.cut_text("seeds ").1 else panic("it prints the seeds")
-    expect run_command("in -o b --count 2 --seed {seeds.cut(' ').0}").exit_code == 0
-    expect saved("a/02-sheet-1.svg") == saved("b/02-sheet-1.svg")
-  })
-}
-
-test "any other count is refused, with the range" with scenarios {
-  count = each("61", "0", "-1", "ten", "1.5", "''", "99999999999999999999", "-x", "")
-  with_tool(() => {
-    expect refusal("{easy_one} --count {count}", fox, exit_code: 2).contains("from 1 to 60")
-  })
-}
-
 test "a set is refused as its seed is, even after some puzzles, and nothing is saved"
     with scenarios {
   (seed, passage) =
@@ -313,45 +365,7 @@ test "a set is refused as its seed is, even after some puzzles, and nothing is s
   })
 }
 
-test "a set leaves a folder that has anything in it alone" with scenarios {
-  with_tool(() => {
-    write_file("out/notes.txt", "keep me\n")
-    expect refusal("{easy_one} --count 2", fox, exit_code: 3).contains("new or empty")
-    expect read_file("out/notes.txt") == "keep me\n"
-  })
-}
-
-test "a kill, a power cut or a failing disk leaves all of a set or none" with scenarios {
-  set_time_limit(120s)
-  with_tool(() => check_all_or_nothing("in -o a -l easy --seed 1 --count 2"))
-}
-
-// Returns what's beside each row of each manuscript on these pages: its number, ">" if it has none,
-// or "_" for a gap.
-fn margins(pages: Str) -> List<Text> {
-  drawn = pages.words().map(name => saved("out/{name}.svg")).join("")
-  drawn.split_text("<g class='manuscript'>")[1..].map(rest => margin(rest.cut_text("</g>\n").0))
-}
-
-fn margin(scrap: Str) -> Text {
-  var rows = List<Text>()
-  for text in scrap.split_text("<text ")[2..] {
-    y = text.cut_text(` y="`).1?.cut('"').0.to_int() else panic("it has a baseline")
-    row = (y - 36) / 21
-    rows.grow_to(row + 1, "_")
-    if text.contains(`font-size="10"`) {
-      rows[row] = texts_in(text)[0]
-    } else if rows[row] == "_" {
-      rows[row] = ">"
-    }
-  }
-
-  rows.join(" ")
-}
-
-fn has_foot(page: Str, words: Str) -> Bool {
-  saved("out/{page}.svg").contains(">{words} · page 1 of ")
-}
+// Verse
 
 test "a poem keeps its lines and its stanzas, on every manuscript" with scenarios {
   poem = tyger.replace("skies", "skies.") + "\n"
@@ -412,6 +426,15 @@ test "without --verse, short lines are run together" with scenarios {
   })
 }
 
+test "a poem can be one line, with no line ending" with scenarios {
+  with_tool(() => {
+    expect run_command("--out out --verse --level easy --seed 2", input: fox.trim())
+      == three_pages("easy · verse · seed 2")
+
+    expect margins("sheet-1 sheet-2") == List.filled(5, "1 >")
+  })
+}
+
 test "a set can be in verse, where a long line runs on in every copy" with scenarios {
   poem = "Ah, distinctly I remember,\nIt was in the bleak December;\n"
     + "And each separate dying ember wrought its ghost upon the floor.\n"
@@ -428,17 +451,28 @@ test "a set can be in verse, where a long line runs on in every copy" with scena
   })
 }
 
-test "a poem can be one line, with no line ending" with scenarios {
-  with_tool(() => {
-    expect run_command("--out out --verse --level easy --seed 2", input: fox.trim())
-      == three_pages("easy · verse · seed 2")
+test "a poem that's too short is refused, and nothing is saved" with scenarios {
+  with_tool(() => expect_room_for(3, "Come, my friend,\ngo away.\n", "{easy_one} --verse"))
+}
 
-    expect margins("sheet-1 sheet-2") == List.filled(5, "1 >")
+test "a poem with nothing to see has no room for a mistake" with scenarios {
+  with_tool(() => expect_room_for(0, "\u{feff}\r\n \u{200b}\n", "{easy_one} --verse"))
+}
+
+// Lookalikes, marks, numbers and dashes
+
+test "lookalikes are printed as typed, and aren't swapped" with scenarios {
+  passage = "The Russian word сор cop in English looks just the same on paper"
+  with_tool(() => {
+    sheet = easy_sheet(passage, 1)
+    expect sheet.count("сор") == 5 and not sheet.contains("cop сор")
   })
 }
 
-test "a poem that's too short is refused, and nothing is saved" with scenarios {
-  with_tool(() => expect_room_for(3, "Come, my friend,\ngo away.\n", "{easy_one} --verse"))
+test "a word beside its lookalike in another script leaves no room for a mistake" with scenarios {
+  // The third word is Cyrillic in the first passage, and Greek in the last.
+  passage = "one two {each("сор cop", "cop cop", "ΤΟ TO")} three four five\n"
+  with_tool(() => expect_room_for(3, passage))
 }
 
 test "every manuscript has the Quran's pause marks" with scenarios {
@@ -482,6 +516,8 @@ test "words that a dash joins leave no room for a mistake" with scenarios {
   with_tool(() => expect_room_for(3, passage))
 }
 
+// Passages that run from right to left, or both ways
+
 // test/signs.py checks how a browser draws these.
 test "a passage in Arabic can have a range of years, or a percentage" with scenarios {
   passage = each(
@@ -505,22 +541,4 @@ test "a foreign word, its number and the next word leave no room for a mistake" 
 
 test "nor does the word beside a foreign number with a sign" with scenarios {
   with_tool(() => expect_room_for(2, "the sign says ٧٠٪ خصم on it now\n"))
-}
-
-test "a poem with nothing to see has no room for a mistake" with scenarios {
-  with_tool(() => expect_room_for(0, "\u{feff}\r\n \u{200b}\n", "{easy_one} --verse"))
-}
-
-test "UTF-16 is refused, even without a byte-order mark" with scenarios {
-  utf16 = "one two three four five six seven\n".char_list().map(c => "{c}\u{0}").join("")
-  with_tool(() => {
-    expect refusal(easy_one, utf16, exit_code: 2).contains("UTF-8")
-  })
-}
-
-test "the folder above --out has to exist" with scenarios {
-  with_tool(() => {
-    expect refusal("--out no/such --level easy --seed 1", fox, exit_code: 3)
-      .contains("The folder above it has to exist")
-  })
 }

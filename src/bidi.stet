@@ -18,10 +18,22 @@ const at_row_start: Context = :hebrew  // In a row that's set from right to left
 // A word, and the context that it has to be drawn in. Only a right-to-left one is enforced.
 pub data Placed { text: Text, context: Context }
 
-// Whether more of the words run from right to left than the other way. A number does neither.
-pub fn is_right_to_left(words: [Word]) -> Bool {
-  words.count(word => word.has(runs_right_to_left))
-    > words.count(word => word.has(runs_left_to_right))
+// Whether more of the words run from right to left than the other way.
+pub fn is_right_to_left(words: [Word]) -> Bool { words.sum(word => leaning(word.text)) > 0 }
+
+pub fn is_title_right_to_left(title: Str) -> Bool {
+  passage.visible_words(title).sum(word => leaning(word)) > 0
+}
+
+// Returns 1 for a word that runs from right to left, and -1 for one that runs the other way. A
+// number does neither, and a word in two scripts may do both, so those are 0.
+fn leaning(word: Str) -> Int {
+  chars = word.char_list()
+  match (chars.any(runs_right_to_left), chars.any(runs_left_to_right)) {
+    (true, false) => 1
+    (false, true) => -1
+    else => 0
+  }
 }
 
 // Returns each word with the context that it was typed in, which it keeps wherever a scribe or a

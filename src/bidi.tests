@@ -8,6 +8,11 @@ test "a passage in an ancient script, or with many numbers, can run from right t
   expect is_right_to_left(passage.split(each("𐡌𐡋𐡊 𐡔𐡋𐡌 𐡁𐡉𐡕", "𐤌𐤋𐤊 𐤔𐤋𐤌 𐤁𐤉𐤕", "1 אלף — 2 בית —")))
 }
 
+test "a title runs the way that a passage of its words would" (parts: List<Text>) {
+  title = parts.join(each(" ", "\r\n", " א ", " \u{61c} "))
+  expect is_title_right_to_left(title) == is_right_to_left(passage.split(title))
+}
+
 // Returns the row that has the passage's words at these positions, with its marks made visible.
 fn written(text: Str, positions: [Size], form: Form = :prose) -> Text {
   words = placed(passage.split(text), form)

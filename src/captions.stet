@@ -6,6 +6,7 @@ import ./puzzle { Puzzle }
 import ./scraps
 import ./scribe { Mistake }
 import ./svg { Style }
+import ./widths
 
 const leading = 17
 
@@ -65,7 +66,11 @@ fn Caption.words(self) -> List<Placed> { @before + @changed + @after }
 // width.
 fn Caption.lines(self, style: Style) -> List<Text> {
   words = @words().map(word => word.text).join(" ")
-  wrapping.at_spaces(words, F64(style.max_width), part => F64(svg.least_width(part, style.size)))
+  wrapping.at_spaces(
+    words,
+    F64(style.max_width),
+    part => F64(widths.least_legible(part, style.size)),
+  )
 }
 
 // Returns the room that the quotation needs below its first line.
@@ -76,9 +81,8 @@ pub fn Caption.quote(self, x: Int, y: Int, style: Style) -> List<Html> {
   var shapes = List<Html>(), start = 0
   for row, line in @lines(style) {
     words = bidi.row(@words()[start..start + line.words().count()])
-    min_width = svg.least_width(line, style.size)
-    line_style = Style { ..style, is_right_to_left: @is_right_to_left, min_width }
-    shapes.push(svg.marked_text(x, y + row * leading, @marked(words, start), line, line_style))
+    line_style = Style { ..style, is_right_to_left: @is_right_to_left }
+    shapes.push(svg.legible_text(x, y + row * leading, @marked(words, start), line, line_style))
     start += words.size
   }
 

@@ -3,6 +3,7 @@ import server/scenarios {
   CommandResult, check_all_or_nothing, check_concurrent, read_file, run_command, write_file,
 }
 import ./samples { fox }
+import ./widths
 
 const books: Str = embed "../passages/books.txt"
 const easy_one = "--out out --level easy --seed 1"
@@ -171,7 +172,7 @@ test "the key squeezes no line of several words below three quarters" with scena
     for rest in page.split_text(`textLength="`).list()[1..] {
       width = rest.cut('"').0.to_int() else panic("it's a number")
       words = rest.cut_text("</text>").0.split('<').map(part => part.cut('>').1 else "").join("")
-      expect not words.contains(" ") or 4 * width >= 3 * svg.text_width(words, 15)
+      expect not words.contains(" ") or 4 * width >= 3 * widths.nominal(words, 15)
     }
   })
 }

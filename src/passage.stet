@@ -77,13 +77,13 @@ fn typed_lines(text: Str) -> List<Text> {
 }
 
 // What can't be seen, such as a byte-order mark, isn't a word.
-fn visible_words(line: Str) -> List<Text> {
-  words_in(without_direction_spans(line))
+pub fn visible_words(text: Str) -> List<Text> {
+  words_in(without_direction_spans(text))
     .filter(word => not word.char_list().all(c => unicode.is_default_ignorable(c)))
 }
 
-fn words_in(line: Str) -> List<Text> {
-  chars = line.char_list()
+fn words_in(text: Str) -> List<Text> {
+  chars = text.char_list()
   var spaced = ""
   for at, c in chars {
     spaced.push_char(if c.is_space() and not joins_digits(chars, at) { ' ' } else { c })

@@ -7,6 +7,7 @@ import ./puzzle { Puzzle }
 import ./scribe { Mistake }
 import ./stemma { original, was_made }
 import ./svg { Block, Style }
+import ./widths
 
 pub const width = 364
 const text_left = 62
@@ -145,7 +146,7 @@ proof fn stays_on_its_line(mistakes: [Mistake], line: Line, done: Int) {
 
 fn fits(puzzle: Puzzle, line: Line) -> Bool {
   puzzle.tree.manuscripts.all(
-    each => svg.text_width(wording(puzzle, each.mistakes, line), text_size) <= line.room()
+    each => widths.nominal(wording(puzzle, each.mistakes, line), text_size) <= line.room()
   )
 }
 

@@ -7,7 +7,7 @@ test "the lines hold the whole passage, fit, and split no swap" (level: Level, s
   expect lines.map(line => wording(made, [], line)).join(" ") == alice.trim().replace("\n", " ")
   for manuscript in made.tree.manuscripts {
     for line in lines {
-      expect svg.text_width(wording(made, manuscript.mistakes, line), text_size) <= text_width
+      expect widths.nominal(wording(made, manuscript.mistakes, line), text_size) <= text_width
       expect not manuscript.mistakes.any(mistake => mistake.at < line.to < mistake.end())
     }
   }
@@ -21,7 +21,7 @@ test "a line ends only where some copy has no room for more" (level: Level, seed
     next = made.tree.all_mistakes().first_where(mistake => mistake.at == line.to)
     longer = Line { ..line, to: next?.end() else (line.to + 1) }
     expect made.tree.manuscripts.any(
-      each => svg.text_width(wording(made, each.mistakes, longer), text_size) > text_width
+      each => widths.nominal(wording(made, each.mistakes, longer), text_size) > text_width
     )
   }
 }
@@ -73,7 +73,7 @@ test "verse runs on only where some copy has no room, and then fits beside its i
 
 fn widest(made: Puzzle, line: Line) -> Int {
   widths =
-    made.tree.manuscripts.map(each => svg.text_width(wording(made, each.mistakes, line), text_size))
+    made.tree.manuscripts.map(each => widths.nominal(wording(made, each.mistakes, line), text_size))
 
   widths.max() else panic("a tree has its original")
 }

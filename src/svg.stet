@@ -1,9 +1,8 @@
 // Text and pages in SVG. A unit is a quarter of a millimeter.
 import markup
-import unicode
 import unicode/wrapping
 import ./bidi
-import ./passage
+import ./widths
 
 // US Letter is 8.5 by 11 inches.
 pub table Paper | width: F64 | height: F64 {
@@ -31,89 +30,39 @@ pub data Style {
   anchor: Anchor = :start,
   is_right_to_left: Bool = false,
   max_width: Int = content_width,  // Wider text is squeezed to fit.
-  min_width: Int = 0,              // Text that's held to its estimated width gets at least this.
 }
 
 // A strip of a page, drawn with its top left corner at 0, 0. It's never split between pages.
 pub data Block { height: Int, shapes: List<Html> }
 
-// Estimates the width of text in Times, erring on the wide side for most letters.
-pub fn text_width(text: Str, size: Int) -> Int {
-  (text.char_list().sum(c => percent_of_em(c)) * size).ceil_div(100)
-}
-
-fn percent_of_em(c: Char) -> Int {
-  match c {
-    ' ' | ',' | '.' => 25
-    'i' | 'j' | 'l' | 't' | ':' | ';' | '\'' => 28
-    'f' | 'r' | 'I' | '!' | '-' | '(' | ')' | '‘' | '’' => 34
-    'a' | 'c' | 'e' | 's' | 'z' | '?' | '"' | '“' | '”' => 45
-    'm' | 'w' | '&' | 'æ' | 'œ' | 'ж' | 'ш' | 'щ' | 'ы' | 'ю' => 78
-    'M' | 'W' | '—' | '…' | '@' | '%' | 'Æ' | 'Œ' | 'Ж' | 'М' | 'Ш' | 'Щ' | 'Ы' | 'Ю' => 100
-    'a'..='z' | '0'..='9' => 50
-    else => if unicode.is_upper(c) { 75 } else { 56 * unicode.char_width(c) }
-  }
-}
-
-// Like `text_width`, but closer where that's far out. The two differ because `text_width` decides
-// where a scrap's lines break, which has to stay the same for a seed.
-fn natural_width(text: Str, size: Int) -> Int {
-  (text.char_list().sum(c => natural_percent_of_em(c)) * size).ceil_div(100)
-}
-
-// These were measured in Chromium. Hebrew and Arabic are escaped, or they'd reorder the rows.
-fn natural_percent_of_em(c: Char) -> Int {
-  match c {
-    'ι' | 'ί' | '\u{5d5}' | '\u{5d6}' | '\u{5d9}' | '\u{5df}' | '\u{627}' => 30
-    'а' | 'е' | 'с' | 'т' | 'ε' | 'τ' | '\u{5d2}' | '\u{5e0}' | '\u{644}' | '\u{646}' => 45
-    '\u{5d1}' | '\u{5d3}' | '\u{5da}'..='\u{5dc}' | '\u{5e5}' | '\u{5e6}' | '\u{5e8}' => 57
-    'љ' | 'њ' | 'ŵ' | '\u{5e7}' | '\u{5e9}' => 72
-    'м' | 'ф' | 'ψ' | 'ω' | 'ώ' | '\u{5d0}'..='\u{5ea}' => 66  // With the rest of Hebrew.
-    'Μ' | 'Ή' | 'Ύ' | 'Љ' | 'Њ' | 'Ŵ' | '―' | '\u{633}'..='\u{638}' => 95
-    'Ǆ'..='ǌ' | 'Ǳ'..='ǳ' => 135
-    '\u{1670}'..='\u{169a}' => 165  // The widest syllables of Inuktitut, and Ogham.
-    else => if is_sign(c) { 125 } else if has_unknown_width(c) { 95 } else { percent_of_em(c) }
-  }
-}
-
-// Such as an arrow, an emoji or a fraction.
-fn is_sign(c: Char) -> Bool {
-  Int(c) > 0x7f
-    and unicode.category(c) is :math_symbol | :other_symbol | :other_number | :letter_number
-}
-
-// Returns a width that leaves text three quarters of its natural width, with a little to spare.
-pub fn least_width(text: Str, size: Int) -> Int { (natural_width(text, size) * 4).ceil_div(5) }
-
-// Times has only these scripts, so a browser draws other letters in a font of its own choice. East
-// Asian ones are square in any font, and a modifier is a small mark such as an apostrophe.
-fn has_unknown_width(c: Char) -> Bool {
-  unicode.is_letter(c)
-    and unicode.script(c) is not :latin | :greek | :cyrillic | :hebrew | :arabic
-    and unicode.char_width(c) < 2
-    and unicode.category(c) is not :modifier_letter
-}
-
 pub fn text(x: Int, y: Int, words: Str, style: Style) -> Html {
-  marked_text(x, y, "{words}", words, style)
+  allowed = widths.nominal(words, style.size)
+  text_element(x, y, "{words}", style, forced_width(words, allowed, style))
 }
 
-// Like `text`, for words with markup among them, which read as `plain` without it.
-pub fn marked_text(x: Int, y: Int, words: Html, plain: Str, style: Style) -> Html {
-  width = max(text_width(plain, style.size), style.min_width)
-  forced_width: Int? = if plain.char_list().any(has_unknown_width) {
-    min(width, style.max_width)
-  } else if width > style.max_width
-      or natural_width(plain, style.size) > style.max_width + overhang {
-    style.max_width
-  } else {
-    none
-  }
+// Like `text`, for words with markup among them, which read as `plain` without it. They're allowed
+// enough width to stay legible, even where the nominal width is far too small.
+pub fn legible_text(x: Int, y: Int, words: Html, plain: Str, style: Style) -> Html {
+  allowed = max(widths.nominal(plain, style.size), widths.least_legible(plain, style.size))
+  text_element(x, y, words, style, forced_width(plain, allowed, style))
+}
 
+// Returns the width that a browser has to stretch or squeeze the words to, if there is one.
+fn forced_width(words: Str, allowed: Int, style: Style) -> Int? {
+  // An unknown font could be any width, so it's always held to what was allowed for it.
+  if widths.are_unknown(words) { return min(allowed, style.max_width) }
+
+  // Times looks best as it is, so it's squeezed only if one of the estimates says that it must be.
+  fits =
+    allowed <= style.max_width and widths.natural(words, style.size) <= style.max_width + overhang
+  if fits { none } else { style.max_width }
+}
+
+fn text_element(x: Int, y: Int, words: Html, style: Style, width: Int?) -> Html {
   direction = if style.is_right_to_left { "rtl" } else { "ltr" }
   """
     <text x="{x}" y="{y}" font-size="{style.size}" fill="{style.color}" direction="{direction}"
-      text-anchor="{style.anchor.name}" textLength="{forced_width}"
+      text-anchor="{style.anchor.name}" textLength="{width}"
       lengthAdjust="spacingAndGlyphs">{words}</text>
     """
 }
@@ -121,7 +70,8 @@ pub fn marked_text(x: Int, y: Int, words: Html, plain: Str, style: Style) -> Htm
 // Returns a paragraph that's wrapped at the style's `max_width`.
 pub fn paragraph(words: Str, style: Style) -> Block {
   leading = style.size * 4 / 3
-  lines = wrapping.at_spaces(words, F64(style.max_width), part => F64(text_width(part, style.size)))
+  lines =
+    wrapping.at_spaces(words, F64(style.max_width), part => F64(widths.nominal(part, style.size)))
   shapes = List.filled_by(lines.size, row => text(0, style.size + row * leading, lines[row], style))
   Block { height: lines.size * leading, shapes }
 }
@@ -147,7 +97,7 @@ pub fn stack(blocks: [Block], gap: Int = block_gap) -> Block {
 }
 
 pub fn heading(title: Str, subtitle: Str) -> Block {
-  is_right_to_left = bidi.is_right_to_left(passage.split(subtitle))
+  is_right_to_left = bidi.is_title_right_to_left(subtitle)
   shapes: List<Html> = [
     text(content_width / 2, 30, title, Style { size: 36, color: red, anchor: :middle }),
     text(content_width / 2, 58, subtitle, Style { size: 18, anchor: :middle, is_right_to_left }),

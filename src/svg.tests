@@ -13,7 +13,9 @@ test "text in Times is squeezed only if it's too wide" {
 // DejaVu Sans draws this a quarter wider than the estimate.
 test "text that Times has no letters for is held to the width that was allowed for it" {
   armenian = "բանականություն ու խիղճ և և միմյանց"
-  expect text(0, 0, armenian, Style {}).xml().contains("textLength=\"{text_width(armenian, 16)}\"")
+  expect text(0, 0, armenian, Style {})
+    .xml()
+    .contains("textLength=\"{widths.nominal(armenian, 16)}\"")
 }
 
 // The estimate says that both fit, but Liberation Serif draws the first over its line number.
@@ -22,8 +24,6 @@ test "a line of wide Hebrew letters is held to its room, and an ordinary one is 
   expect text(0, 0, "משפחתם ממשפחת השמעתם השמעתם מאת", scrap).xml().contains("textLength=\"284\"")
   expect not text(0, 0, "ויאמר אלהים יהי אור ויהי אור וירא", scrap).xml().contains("textLength")
 }
-
-expect text_width("ЖШЩЮ", 100) >= 394  // That's its width in Times.
 
 expect paragraph("moon moon moon", Style { size: 15, max_width: 80 }).height == 2 * 20
 

@@ -1,0 +1,1 @@
+expect nominal("ЖШЩЮ", 100) >= 394  // That's its width in Times.

@@ -3,9 +3,9 @@ import markup
 import unicode/wrapping
 import ./bidi { Placed }
 import ./puzzle { Puzzle }
-import ./scraps
 import ./scribe { Mistake }
 import ./svg { Style }
+import ./typesetting { Row }
 import ./widths
 
 const leading = 17
@@ -22,19 +22,19 @@ pub data Caption {
 }
 
 pub fn of(puzzle: Puzzle) -> List<Caption> {
-  claim every caption in result { names_its_line(caption, scraps.break_lines(puzzle)) }
+  claim every caption in result { names_its_line(caption, typesetting.break_rows(puzzle)) }
 
-  lines = scraps.break_lines(puzzle)
+  rows = typesetting.break_rows(puzzle)
   words = bidi.placed(puzzle.words, puzzle.form)
   var captions = List<Caption>()
   for index, mistake in puzzle.tree.all_mistakes() {
-    invariant every caption in captions { names_its_line(caption, lines) }
+    invariant every caption in captions { names_its_line(caption, rows) }
 
     first = words[mistake.at]
     captions.push(Caption {
       mistake,
       number: index + 1,
-      line: scraps.line_number(lines, mistake.at),
+      line: typesetting.line_number(rows, mistake.at),
       before: words[..mistake.at].last_items(1),
       changed: match mistake.kind {
         :drop => [first]
@@ -49,11 +49,11 @@ pub fn of(puzzle: Puzzle) -> List<Caption> {
   captions
 }
 
-// It has the number of whichever line has a word of its mistake.
-spec fn names_its_line(caption: Caption, lines: [scraps.Line]) -> Bool {
-  every line in lines {
-    if line.from < caption.mistake.end() and caption.mistake.at < line.to {
-      caption.line == line.number
+// It has the number of whichever row has a word of its mistake.
+spec fn names_its_line(caption: Caption, rows: [Row]) -> Bool {
+  every row in rows {
+    if row.from < caption.mistake.end() and caption.mistake.at < row.to {
+      caption.line == row.number
     }
   }
 }

@@ -1,19 +1,21 @@
 // The pages that a visitor gets.
 import markup
 import ./grid
+import ./leaves
 import ./puzzle { Puzzle, lost_letter, original_letter }
 import ./scraps
 import ./stemma { original }
 import ./svg { Block, Paper, Style, content_width }
+import ./typesetting
 
 pub fn pages(puzzle: Puzzle, title: Str, paper: Paper, header: Str = "") -> List<Text> {
-  lines = scraps.break_lines(puzzle)
-  opening = side_by_side([scraps.draw(puzzle, lines, original), instructions(puzzle)])
+  rows = typesetting.break_rows(puzzle)
+  opening = side_by_side([scraps.draw(puzzle, rows, original), instructions(puzzle)])
   var blocks: List<Block> = [
     svg.stack([svg.heading("Who Copied Whose Manuscript?", title), opening]),
   ]
   for pair in puzzle.survivors().chunks(2) {
-    blocks.push(side_by_side(pair.map(at => scraps.draw(puzzle, lines, at))))
+    blocks.push(side_by_side(pair.map(at => scraps.draw(puzzle, rows, at))))
   }
 
   blocks.append([table_to_fill(puzzle), room_to_draw(puzzle)])
@@ -24,7 +26,7 @@ fn side_by_side(pair: [Block]) -> Block {
   var row = Block { height: 0, shapes: [] }
   for column, block in pair {
     row.height = max(row.height, block.height)
-    row.shapes.push(svg.moved(column * (content_width - scraps.width), 0, block.shapes))
+    row.shapes.push(svg.moved(column * (content_width - leaves.width), 0, block.shapes))
   }
 
   row
@@ -47,7 +49,7 @@ fn instructions(puzzle: Puzzle) -> Block {
     losses,
   ]
 
-  style = Style { size: 15, max_width: scraps.width }
+  style = Style { size: 15, max_width: leaves.width }
   svg.stack(paragraphs.map(words => svg.paragraph(words, style)), gap: 8)
 }
 

@@ -42,7 +42,7 @@ test "sheets for different trees differ only in their texts" {
     puzzle = puzzles.with_seed(puzzles.make(greek, level, seed), 0)
     shapes.add(puzzle.tree.manuscripts.map(manuscript => manuscript.parent))
     rest = without_texts(pages(puzzle, "", paper))
-    expect by_height.get_or_insert(scraps.break_lines(puzzle).size, rest) == rest
+    expect by_height.get_or_insert(typesetting.break_rows(puzzle).size, rest) == rest
   }
 
   // Only sheets with as many lines can be compared, so check that most of them were.

@@ -18,8 +18,10 @@ const at_row_start: Context = :hebrew  // In a row that's set from right to left
 // A word, and the context that it has to be drawn in. Only a right-to-left one is enforced.
 pub data Placed { text: Text, context: Context }
 
+pub data PlacedPassage { is_right_to_left: Bool, words: List<Placed> }
+
 // Whether more of the words run from right to left than the other way.
-pub fn is_right_to_left(words: [Word]) -> Bool { words.sum(word => leaning(word.text)) > 0 }
+fn is_right_to_left(words: [Word]) -> Bool { words.sum(word => leaning(word.text)) > 0 }
 
 pub fn is_title_right_to_left(title: Str) -> Bool {
   passage.visible_words(title).sum(word => leaning(word)) > 0
@@ -36,22 +38,24 @@ fn leaning(word: Str) -> Int {
   }
 }
 
-// Returns each word with the context that it was typed in, which it keeps wherever a scribe or a
-// line break puts it. A line of verse starts afresh. In a left-to-right passage, `are_steady` is
-// enough.
-pub fn placed(words: [Word], form: Form) -> List<Placed> {
+// Gives each word the context that it was typed in, which it keeps wherever a scribe or a line
+// break puts it. A line of verse starts afresh. In a left-to-right passage, `are_steady` is enough.
+pub fn place(words: [Word], form: Form) -> PlacedPassage {
   if not is_right_to_left(words) {
-    return words.map(word => Placed { text: word.text, context: :left_to_right })
+    return PlacedPassage {
+      is_right_to_left: false,
+      words: words.map(word => Placed { text: word.text, context: :left_to_right }),
+    }
   }
 
-  var placed_words = List<Placed>(), context = at_row_start
+  var placed = List<Placed>(), context = at_row_start
   for at, word in words {
     if passage.follows_line_end(words, at, form) { context = at_row_start }
-    placed_words.push(Placed { text: word.text, context })
+    placed.push(Placed { text: word.text, context })
     context = context_after(word.text, context)
   }
 
-  placed_words
+  PlacedPassage { is_right_to_left: true, words: placed }
 }
 
 // Returns the words as they have to be written in one row, so that each looks as it does in its own

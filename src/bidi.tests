@@ -15,7 +15,7 @@ test "a title runs the way that a passage of its words would" (parts: List<Text>
 
 // Returns the row that has the passage's words at these positions, with its marks made visible.
 fn written(text: Str, positions: [Size], form: Form = :prose) -> Text {
-  words = placed(passage.split(text), form)
+  words = place(passage.split(text), form).words
   row(positions.map(at => words[at])).join(" ").replace("\u{61c}", "A").replace("\u{200f}", "R")
 }
 

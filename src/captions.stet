@@ -25,7 +25,7 @@ pub fn of(puzzle: Puzzle) -> List<Caption> {
   claim every caption in result { names_its_line(caption, typesetting.break_rows(puzzle)) }
 
   rows = typesetting.break_rows(puzzle)
-  words = bidi.placed(puzzle.words, puzzle.form)
+  words = puzzle.placed.words
   var captions = List<Caption>()
   for index, mistake in puzzle.tree.all_mistakes() {
     invariant every caption in captions { names_its_line(caption, rows) }
@@ -42,7 +42,7 @@ pub fn of(puzzle: Puzzle) -> List<Caption> {
         :swap => [words[mistake.at + 1], first]
       },
       after: words[mistake.end()..].first_items(1),
-      is_right_to_left: bidi.is_right_to_left(puzzle.words),
+      is_right_to_left: puzzle.placed.is_right_to_left,
     })
   }
 

@@ -2,7 +2,7 @@ import ./passage
 import ./puzzle as puzzles
 
 fn joined(words: [Placed]) -> Text { words.map(word => word.text).join(" ") }
-fn placed(text: Str) -> List<Placed> { bidi.placed(passage.split(text), :prose) }
+fn placed(text: Str) -> List<Placed> { bidi.place(passage.split(text), :prose).words }
 
 test "a caption quotes the mistake between its neighbors" (seed: u32) {
   // Seven words leave just one place for each of four mistakes, and none for a swap.

@@ -1,5 +1,6 @@
 // Makes a puzzle, by passing a passage down a random family of scribes.
 import random { Rng }
+import ./bidi { PlacedPassage }
 import ./passage { Form, Word }
 import ./placement
 import ./readings
@@ -28,6 +29,7 @@ pub type Puzzle {
   pub readonly form: Form,
   pub readonly seed: Int,
   pub readonly words: List<Word>,
+  pub readonly placed: PlacedPassage,  // The same words, as the pages have to draw them.
   pub readonly tree: Stemma,
   pub readonly letters: List<Char>,  // The name of each of the tree's manuscripts.
 }
@@ -94,7 +96,7 @@ pub fn make(text: Str, level: Level, seed: Int, form: Form = :prose) -> Puzzle {
     tree = grow_tree(level, mistakes, edit rng)
     if is_legible(words, tree) {
       letters = deal_letters(tree, edit rng)
-      return Puzzle { level, form, seed, words, tree, letters }
+      return Puzzle { level, form, seed, words, placed: bidi.place(words, form), tree, letters }
     }
   }
 

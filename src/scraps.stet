@@ -26,8 +26,7 @@ pub fn draw(puzzle: Puzzle, rows: [Row], at: Size) -> Block {
     anchor: :middle,
   }))
 
-  is_right_to_left = bidi.is_right_to_left(puzzle.words)
-  words = bidi.placed(puzzle.words, puzzle.form)
+  is_right_to_left = puzzle.placed.is_right_to_left
   number_style = Style { size: 10, color: svg.faded_ink, anchor: :end }
   var y = padding + text_size
   for row in rows {
@@ -39,7 +38,7 @@ pub fn draw(puzzle: Puzzle, rows: [Row], at: Size) -> Block {
     x = if is_right_to_left { text_left + row.room() } else { text_left + row.indent() }
     text_style = Style { size: text_size, is_right_to_left, max_width: row.room() }
     copied = scribe.transcribe(puzzle.tree.manuscripts[at].mistakes, row.from, row.to)
-    written = bidi.row(copied.map(position => words[position]))
+    written = bidi.row(copied.map(position => puzzle.placed.words[position]))
     shapes.push(svg.text(x, y, written.join(" "), text_style))
     y += leading
   }

@@ -1,6 +1,5 @@
 // How the key names a mistake.
 import markup
-import unicode/wrapping
 import ./bidi { Placed }
 import ./puzzle { Puzzle }
 import ./scribe { Mistake }
@@ -60,45 +59,52 @@ spec fn names_its_line(caption: Caption, rows: [Row]) -> Bool {
 
 pub fn Caption.label(self) -> Text { "{@number} · {@mistake.kind.verb}" }
 
-fn Caption.words(self) -> List<Placed> { @before + @changed + @after }
+// Breaks the quotation into rows that can still be read when they're squeezed to the style's width.
+fn Caption.rows(self, style: Style) -> List<List<Placed>> {
+  space = widths.least_legible(" ", style.size)
+  var rows = List<List<Placed>>(), used = 0
+  for word in @before + @changed + @after {
+    width = widths.least_legible(word.text, style.size)
+    if rows.is_empty() or used + width > style.max_width {
+      rows.push([])
+      used = 0
+    }
 
-// Breaks the quotation into lines that can still be read when they're squeezed to the style's
-// width.
-fn Caption.lines(self, style: Style) -> List<Text> {
-  words = @words().map(word => word.text).join(" ")
-  wrapping.at_spaces(
-    words,
-    F64(style.max_width),
-    part => F64(widths.least_legible(part, style.size)),
-  )
+    rows[rows.size - 1].push(word)
+    used += width + space
+  }
+
+  rows
 }
 
-// Returns the room that the quotation needs below its first line.
-pub fn Caption.extra_height(self, style: Style) -> Int { (@lines(style).size - 1) * leading }
+// Returns the room that the quotation needs below its first row.
+pub fn Caption.extra_height(self, style: Style) -> Int { (@rows(style).size - 1) * leading }
 
 // Draws the mistake between its neighbors, from the baseline `y` down.
 pub fn Caption.quote(self, x: Int, y: Int, style: Style) -> List<Html> {
+  row_style = Style { ..style, is_right_to_left: @is_right_to_left }
   var shapes = List<Html>(), start = 0
-  for row, line in @lines(style) {
-    words = bidi.row(@words()[start..start + line.words().count()])
-    line_style = Style { ..style, is_right_to_left: @is_right_to_left }
-    shapes.push(svg.legible_text(x, y + row * leading, @marked(words, start), line, line_style))
-    start += words.size
+  for index, row in @rows(style) {
+    marked = @marked(bidi.row(row), start)
+    shapes.push(svg.legible_text(x, y + index * leading, marked, joined(row), row_style))
+    start += row.size
   }
 
   shapes
 }
 
-// Marks in red whatever a line has of the mistake, and strikes out a dropped word. The line begins
+fn joined(words: [Placed]) -> Text { words.map(word => word.text).join(" ") }
+
+// Marks in red whatever a row has of the mistake, and strikes out a dropped word. The row begins
 // at word `start` of the quotation.
-fn Caption.marked(self, line: [Text], start: Int) -> Html {
+fn Caption.marked(self, row: [Text], start: Int) -> Html {
   from = max(@before.size - start, 0)
-  to = min(@before.size + @changed.size - start, line.size)
-  if from >= to { return "{line.join(" ")}" }
+  to = min(@before.size + @changed.size - start, row.size)
+  if from >= to { return "{row.join(" ")}" }
 
   decoration: Literal = if @mistake.kind is :drop { "line-through" } else { "underline" }
-  before = line[..from].map(word => "{word} ").join("")
-  changed = line[from..to].join(" ")
-  after = line[to..].map(word => " {word}").join("")
+  before = row[..from].map(word => "{word} ").join("")
+  changed = row[from..to].join(" ")
+  after = row[to..].map(word => " {word}").join("")
   "{before}<tspan fill='{svg.red}' text-decoration='{decoration}'>{changed}</tspan>{after}"
 }

@@ -1,7 +1,7 @@
+import unicode/wrapping
 import ./passage
 import ./puzzle as puzzles
 
-fn joined(words: [Placed]) -> Text { words.map(word => word.text).join(" ") }
 fn placed(text: Str) -> List<Placed> { bidi.place(passage.split(text), :prose).words }
 
 test "a caption quotes the mistake between its neighbors" (seed: u32) {
@@ -42,14 +42,19 @@ test "a quotation's lines keep all its words, whatever they are" (parts: List<Te
   made = puzzles.make(words, :easy, 1) catch _ { return }
   style = Style { max_width: width }
   for caption in of(made) {
-    lines = caption.lines(style)
+    lines = caption.rows(style).map(joined)
     expect lines.join(" ") == joined(caption.before + caption.changed + caption.after)
     expect caption.quote(0, 0, style).size == lines.size
+    expect lines == wrapping.at_spaces(
+      lines.join(" "),
+      F64(width),
+      part => F64(widths.least_legible(part, style.size)),
+    )
   }
 }
 
 test "a number with a no-break space stays on one line of a quotation" {
   number = "25{each("\u{a0}", "\u{202f}")}000"
   captions = of(puzzles.make("a {number} b c d e f", :easy, 1))
-  expect captions[0].lines(Style { max_width: 1 }).last() == number
+  expect captions[0].rows(Style { max_width: 1 }).map(joined).last() == number
 }

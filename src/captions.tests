@@ -6,7 +6,7 @@ fn placed(text: Str) -> List<Placed> { bidi.place(passage.split(text), :prose).w
 
 test "a caption quotes the mistake between its neighbors" (seed: u32) {
   // Seven words leave just one place for each of four mistakes, and none for a swap.
-  captions = of(puzzles.make("a b c d e f g", :easy, seed))
+  captions = of(puzzles.make("a b c d e f g", :easy, seed, :prose))
   expect captions.map(
     each => "{each.number}/{each.line}:{joined(each.before)}_{joined(each.after)}"
   ) == ["1/1:_b", "2/1:b_d", "3/1:d_f", "4/1:f_"]
@@ -39,7 +39,7 @@ test "a quotation that takes two lines is marked on both" {
 
 test "a quotation's lines keep all its words, whatever they are" (parts: List<Text>, width: u8) {
   words = List.filled_by(9, at => "{at}{parts.get(at) else ""}").join(" ")
-  made = puzzles.make(words, :easy, 1) catch _ { return }
+  made = puzzles.make(words, :easy, 1, :prose) catch _ { return }
   style = Style { max_width: width }
   for caption in of(made) {
     lines = caption.rows(style).map(joined)
@@ -55,6 +55,6 @@ test "a quotation's lines keep all its words, whatever they are" (parts: List<Te
 
 test "a number with a no-break space stays on one line of a quotation" {
   number = "25{each("\u{a0}", "\u{202f}")}000"
-  captions = of(puzzles.make("a {number} b c d e f", :easy, 1))
+  captions = of(puzzles.make("a {number} b c d e f", :easy, 1, :prose))
   expect captions[0].rows(Style { max_width: 1 }).map(joined).last() == number
 }

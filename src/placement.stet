@@ -9,7 +9,7 @@ pub fn capacity(words: [Word]) -> Int { room_left(usable_positions(words), []) }
 
 // Returns `count` mistakes that are clear of each other. The kinds take turns, as far as there's
 // room for swaps.
-pub fn choose(words: [Word], count: Size, edit rng: Rng, form: Form = :prose) -> List<Mistake> {
+pub fn choose(words: [Word], count: Size, edit rng: Rng, form: Form) -> List<Mistake> {
   require count <= capacity(words)
   claim result.size == count
   claim every mistake in result { avoids_twins(words, mistake) }

@@ -13,7 +13,7 @@ test "a word with a twin nearby can't go wrong, and nor can a dash" {
 test "with room to spare, the kinds take turns and keep off punctuation" (seed: u32) {
   words = passage.split("a b, c d e f. g h i j; k l m n, o p q r. s t u v, w x y z.")
   var rng = random.new(seed)
-  mistakes = choose(words, 6, edit rng)
+  mistakes = choose(words, 6, edit rng, :prose)
   expect Kind.all.map(kind => mistakes.count(mistake => mistake.kind == kind)) == [2, 2, 2]
   for mistake in mistakes {
     expect words[mistake.at..mistake.end()].all(word => word.text.size == 1)
@@ -32,7 +32,7 @@ test "a word that runs against the passage isn't swapped, though others are" {
   var swapped = Set<Size>()
   for seed in 0..100 {
     var rng = random.new(seed)
-    for mistake in choose(words, 3, edit rng) {
+    for mistake in choose(words, 3, edit rng, :prose) {
       if mistake.kind is :swap { swapped.add(mistake.at) }
     }
   }
@@ -48,7 +48,7 @@ test "the word that keeps a foreign word from another, or from a number, isn't d
 
   for seed in 0..100 {
     var rng = random.new(seed)
-    expect not choose(words, 3, edit rng).has(Mistake { kind: :drop, at: 1 })
+    expect not choose(words, 3, edit rng, :prose).has(Mistake { kind: :drop, at: 1 })
   }
 }
 
@@ -58,7 +58,7 @@ type Letters = List<Letter> where it.size <= 40
 test "any passage can be filled to its capacity" (letters: Letters, seed: u32) {
   words = passage.split(letters.map(letter => "{letter}").join(" "))
   var rng = random.new(seed)
-  mistakes = choose(words, capacity(words), edit rng).sorted_by(mistake => mistake.at)
+  mistakes = choose(words, capacity(words), edit rng, :prose).sorted_by(mistake => mistake.at)
   expect mistakes.size == capacity(words)
   for index, mistake in mistakes {
     if index > 0 { expect mistakes[index - 1].end() < mistake.at }

@@ -73,7 +73,7 @@ pub spec fn shows_all(ids: [Int], mistakes: [Mistake]) -> Bool {
 
 pub type Refusal = too_short(room: Int) | too_repetitive
 
-pub fn make(text: Str, level: Level, seed: Int, form: Form = :prose) -> Puzzle {
+pub fn make(text: Str, level: Level, seed: Int, form: Form) -> Puzzle {
   claim if succeeds {
     result.words == passage.split(text)
       and result.level == level

@@ -12,7 +12,7 @@ fn surviving_letters(puzzle: Puzzle) -> Text {
 }
 
 test "each level has its copies, its mistakes and its lost copy" (level: Level, seed: u32) {
-  puzzle = make(alice, level, seed)
+  puzzle = make(alice, level, seed, :prose)
   lost = puzzle.tree.manuscripts.count(manuscript => manuscript.is_lost)
   expected: (Text, Int, Int) = match level {
     :easy => ("ABCD", 4, 0)
@@ -28,7 +28,7 @@ test "a tree is neither too plain nor too large, and each scribe slips once or t
   level: Level,
   seed: u32,
 ) {
-  tree = make(alice, level, seed).tree.manuscripts
+  tree = make(alice, level, seed, :prose).tree.manuscripts
   var generations: List<Int> = [0], childless = 0
   for at in 1..tree.size {
     generations.push(generations[tree[at].parent] + 1)
@@ -45,8 +45,8 @@ test "the shortest passage works with any seed, and one word less with none" (
   seed: u32,
 ) {
   words = List.filled_by(2 * level.copies - 1, at => "w{at}")
-  expect mistake_count(make(words.join(" "), level, seed)) == level.copies
-  expect make(words[1..].join(" "), level, seed) fails :too_short(_)
+  expect mistake_count(make(words.join(" "), level, seed, :prose)) == level.copies
+  expect make(words[1..].join(" "), level, seed, :prose) fails :too_short(_)
 }
 
 test "verse needs no more words than prose, even with each on its own line" (
@@ -61,22 +61,22 @@ test "verse needs no more words than prose, even with each on its own line" (
 
 expect make(alice, :easy, 1, :verse).label() == "easy · verse · seed 1"
 
-expect make("", :easy, 1) fails :too_short(0)
-expect make("la ".repeat(50), :easy, 1) fails :too_short(0)
+expect make("", :easy, 1, :prose) fails :too_short(0)
+expect make("la ".repeat(50), :easy, 1, :prose) fails :too_short(0)
 
 test "a passage that repeats a phrase still makes a puzzle" {
-  _ = make("row your boat ".repeat(each(6, 20)), each(Level.all), each(0..5))
+  _ = make("row your boat ".repeat(each(6, 20)), each(Level.all), each(0..5), :prose)
 }
 
 test "a passage that has a doubled word still makes a puzzle" {
-  _ = make("{each("Row, row, row.", "She had had enough.")} {alice}", each(Level.all), 0)
+  _ = make("{each("Row, row, row.", "She had had enough.")} {alice}", each(Level.all), 0, :prose)
 }
 
 test "a passage in which no drop could be traced is too repetitive" {
   // Only a "di" can go wrong. But "la di la la di" without its first "di" could instead have lost
   // its second, with a repeat, a swap and a drop moving the first one along.
   refrain = "la la di ".repeat(10) + "la la"
-  expect make(refrain, each(Level.all), each(0..3)) fails :too_repetitive
+  expect make(refrain, each(Level.all), each(0..3), :prose) fails :too_repetitive
 }
 
 test "mistakes that are apart but look like others aren't legible" {
@@ -89,7 +89,7 @@ test "mistakes that are apart but look like others aren't legible" {
 
 test "the oldest copy is as likely to have one letter as another" {
   var times = Map<Char, Int>()
-  for seed in 0..400 { times.increment(make(alice, :easy, seed).letters[1]) }
+  for seed in 0..400 { times.increment(make(alice, :easy, seed, :prose).letters[1]) }
   expect times.size == 4 and times.all((_, count) => 70 <= count <= 130)
 }
 
@@ -97,7 +97,7 @@ test "of any two scraps, the older is as likely to have the earlier letter as th
   level = each(Level.all)
   var times = Map<(Size, Size), Int>(), times_in_order = Map<(Size, Size), Int>()
   for seed in 0..300 {
-    survivors = make(alphabet, level, seed).survivors()
+    survivors = make(alphabet, level, seed, :prose).survivors()
     for place, first in survivors {
       for second in survivors[place + 1..] {
         pair = (min(first, second), max(first, second))
@@ -123,11 +123,11 @@ fn repeats_a_word_that_could_go_wrong(words: [Word]) -> Bool {
   false
 }
 
-expect make("c a a c a a c a a c a a c a a c a", :medium, 0) fails :too_repetitive
+expect make("c a a c a a c a a c a a c a a c a", :medium, 0, :prose) fails :too_repetitive
 
 test "any text makes a puzzle or is refused" (parts: List<Text>, level: Level, seed: Int) {
   text = parts.join(" ")
-  puzzle = make(text, level, seed) catch refusal {
+  puzzle = make(text, level, seed, :prose) catch refusal {
     match refusal {
       :too_short(room) => expect room < level.copies
       :too_repetitive => expect repeats_a_word_that_could_go_wrong(passage.split(text))

@@ -31,7 +31,7 @@ pub fn make(
   level: Level,
   first_seed: Int,
   count: Count,
-  form: Form = :prose,
+  form: Form,
   seeds_to_try: Size = max_seeds,
 ) -> PuzzleSet {
   claim if succeeds {

@@ -3,30 +3,30 @@ import ./samples { alphabet, fox }
 fn PuzzleSet.seeds(self) -> List<Int> { @puzzles.map(each => each.seed) }
 
 test "a seed is skipped if its answer is already in the set" {
-  made = make(fox, :easy, 1, 30)
+  made = make(fox, :easy, 1, 30, :prose)
   skipped = List.filled_by(38, at => at + 1).filter(seed => not made.seeds().has(seed))
   expect skipped == [9, 12, 14, 18, 20, 25, 31, 35]
   expect made.label() == "easy · seeds 1 to 38"
 }
 
-expect make(fox, :easy, Int.max_value(), 3).seeds() == [Int.max_value(), 0, 1]
-expect make(fox, :medium, -1, 3).seeds() == [-1, 0, 1]
-expect make(fox, :easy, 3, 1).label() == "easy · seed 3"
+expect make(fox, :easy, Int.max_value(), 3, :prose).seeds() == [Int.max_value(), 0, 1]
+expect make(fox, :medium, -1, 3, :prose).seeds() == [-1, 0, 1]
+expect make(fox, :easy, 3, 1, :prose).label() == "easy · seed 3"
 expect make(fox, :easy, 3, 1, :verse).label() == "easy · verse · seed 3"
 expect make(fox, :easy, 3, 2, :verse).label() == "easy · verse · seeds 3 to 4"
 
 test "a set that its seeds don't fill is too repetitive" {
-  expect make(fox, :easy, 1, 30, seeds_to_try: 38).puzzles.size == 30
-  expect make(fox, :easy, 1, 30, seeds_to_try: 37) fails :too_repetitive
+  expect make(fox, :easy, 1, 30, :prose, seeds_to_try: 38).puzzles.size == 30
+  expect make(fox, :easy, 1, 30, :prose, seeds_to_try: 37) fails :too_repetitive
 }
 
-expect make("Call me Ishmael.", :easy, 1, 2) fails :too_short(2)
+expect make("Call me Ishmael.", :easy, 1, 2, :prose) fails :too_short(2)
 
 test "a set is refused if any seed that it tries is" {
   refrain = "la la di ".repeat(7) + "la la g e c"
-  expect puzzle.make(refrain, :medium, 3) fails :too_repetitive
-  expect make(refrain, :medium, 0, 3).seeds() == [0, 1, 2]
-  expect make(refrain, :medium, 0, 4) fails :too_repetitive
+  expect puzzle.make(refrain, :medium, 3, :prose) fails :too_repetitive
+  expect make(refrain, :medium, 0, 3, :prose).seeds() == [0, 1, 2]
+  expect make(refrain, :medium, 0, 4, :prose) fails :too_repetitive
 }
 
 // This shares nothing with `Puzzle.answer`.
@@ -42,10 +42,10 @@ fn parent_of(made: Puzzle, letter: Char) -> Char {
 test "a set has the first puzzle with each answer" (level: Level, first_seed: u32, count: Count) {
   var expected = List<Puzzle>(), seed = Int(first_seed)
   while expected.size < count {
-    alone = puzzle.make(alphabet, level, seed)
+    alone = puzzle.make(alphabet, level, seed, :prose)
     if not expected.any(earlier => have_same_parents(earlier, alone)) { expected.push(alone) }
     seed += 1
   }
 
-  expect make(alphabet, level, first_seed, count).puzzles == expected
+  expect make(alphabet, level, first_seed, count, :prose).puzzles == expected
 }

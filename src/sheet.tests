@@ -9,7 +9,8 @@ test "a sheet shows the original and the survivors, and says if a copy is lost" 
     (Level.expert, 9, true),
   )
 
-  drawn = pages(puzzles.make(alice, level, each(0..3)), "Alice & co", each(Paper.all)).join("")
+  drawn =
+    pages(puzzles.make(alice, level, each(0..3), :prose), "Alice & co", each(Paper.all)).join("")
   expect drawn.count("class='manuscript'") == shown
   expect not drawn.contains(">X<")
   expect drawn.contains("X, is lost") == is_one_lost
@@ -39,7 +40,7 @@ test "sheets for different trees differ only in their texts" {
   // The seed is printed, and chooses the wear, so each tree is shown under the same one.
   var by_height = Map<Int, Text>(), shapes = Set<List<Size>>()
   for seed in 0..20 {
-    puzzle = puzzles.with_seed(puzzles.make(greek, level, seed), 0)
+    puzzle = puzzles.with_seed(puzzles.make(greek, level, seed, :prose), 0)
     shapes.add(puzzle.tree.manuscripts.map(manuscript => manuscript.parent))
     rest = without_texts(pages(puzzle, "", paper))
     expect by_height.get_or_insert(typesetting.break_rows(puzzle).size, rest) == rest

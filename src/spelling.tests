@@ -56,7 +56,7 @@ test "no mistake falls within two words of a lookalike" (seed: u32) {
     var words = List.filled_by(12, at => "{at}")
     words[first] = "{pair[0]}1"
     words[first + gap] = "{pair[1]}1"
-    for mistake in puzzle.make(words.join(" "), :easy, seed).tree.all_mistakes() {
+    for mistake in puzzle.make(words.join(" "), :easy, seed, :prose).tree.all_mistakes() {
       expect not mistake.covers(first) and not mistake.covers(first + gap)
     }
   }

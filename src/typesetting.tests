@@ -2,7 +2,7 @@ import ./puzzle as puzzles { Level }
 import ./samples { alice }
 
 test "the rows hold the whole passage, fit, and split no swap" (level: Level, seed: u32) {
-  made = puzzles.make(alice, level, seed)
+  made = puzzles.make(alice, level, seed, :prose)
   rows = break_rows(made)
   expect rows.map(row => wording(made, [], row)).join(" ") == alice.trim().replace("\n", " ")
   for manuscript in made.tree.manuscripts {
@@ -15,7 +15,7 @@ test "the rows hold the whole passage, fit, and split no swap" (level: Level, se
 
 // So the breaks depend on what the copies say, and not on which copy says it.
 test "a row ends only where some copy has no room for more" (level: Level, seed: u32) {
-  made = puzzles.make(alice, level, seed)
+  made = puzzles.make(alice, level, seed, :prose)
   rows = break_rows(made)
   for row in rows[..rows.size - 1] {
     next = made.tree.all_mistakes().first_where(mistake => mistake.at == row.to)
@@ -27,7 +27,7 @@ test "a row ends only where some copy has no room for more" (level: Level, seed:
 }
 
 test "a word that's wider than a scrap gets a row to itself" {
-  made = puzzles.make("{"m".repeat(60)}. {alice}", :easy, 1)
+  made = puzzles.make("{"m".repeat(60)}. {alice}", :easy, 1, :prose)
   expect break_rows(made)[0] == Row { from: 0, to: 1, number: 1 }
 }
 

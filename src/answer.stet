@@ -6,7 +6,7 @@
 import ./puzzle { Puzzle, ids_of }
 import ./scribe { Mistake, are_possible, copy_of, explain }
 import ./stemma { Manuscript, was_made }
-import ./uniqueness { appears_in, are_alike, keeps_the_rules, survivors_appear_in }
+import ./uniqueness { appears_in, are_alike, keeps_the_rules }
 
 part proofs/counting
 
@@ -94,7 +94,7 @@ pub proof fn only_the_key_fits(puzzle: Puzzle, rival: [Manuscript]) {
 
   key = puzzle.tree.manuscripts
   ids = ids_of(puzzle.words)
-  key_is_possible(puzzle)
+  the_key_fits(puzzle)
   prove every a in 0..key.size {
     every b in 0..rival.size {
       if are_same_scrap(ids, key[a], rival[b]) { are_alike(key, a, rival, b) }
@@ -143,12 +143,6 @@ pub proof fn the_count_leaves_none_to_hide(puzzle: Puzzle, rival: [Manuscript], 
   } by {
     prove every mistake in manuscript.mistakes { was_made(puzzle.tree.manuscripts, mistake) }
     each_one_shows(ids, fewer, manuscript.mistakes, ids.size)
-  }
-}
-
-proof fn key_is_possible(puzzle: Puzzle) {
-  claim every manuscript in puzzle.tree.manuscripts {
-    are_possible(ids_of(puzzle.words), manuscript.mistakes)
   }
 }
 

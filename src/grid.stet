@@ -8,6 +8,7 @@ pub const row_height = 28  // For a row with one line of text.
 pub const baseline = 19    // How far that line is below the row's top.
 const letter_width = 42
 pub const first_column_width = 50
+pub const wide_column_text_left = first_column_width + 10
 
 // Returns the middle of one copy's column.
 pub fn column_x(column: Int, columns: Int) -> Int {
@@ -31,7 +32,7 @@ pub fn ruled(narrow_heading: Str, wide_heading: Str, letters: [Char], row_height
   var shapes: List<Html> = [
     "<rect width='{content_width}' height='{row_height}' fill='{svg.parchment}'/>",
     svg.text(first_column_width / 2, baseline, narrow_heading, centered),
-    svg.text(first_column_width + 10, baseline, wide_heading, Style {}),
+    svg.text(wide_column_text_left, baseline, wide_heading, Style {}),
   ]
 
   var edges: List<Int> = [0, first_column_width, content_width]

@@ -6,11 +6,24 @@ import ./puzzle { Puzzle, lost_letter }
 import ./stemma { original }
 import ./svg { Block, Paper, Style, content_width, roundel_radius }
 
-const card_width = 176
-const card_gap = 4
 const stem = 14  // The length of bare line beside a roundel, a fork or a card.
-const card_style = Style { size: 15, anchor: :middle, max_width: card_width - 10 }
-const row_style = Style { size: 15, anchor: :middle, max_width: 250 }
+const label_style = Style { size: 13, color: svg.faded_ink }
+
+// A card has a mistake's label above its quotation. Their baselines are measured from its top.
+const card_width = 176
+const card_padding = 5
+const card_gap = 4
+const card_label_baseline = 15
+const card_quote_baseline = 33
+const least_card_height = card_quote_baseline + 9  // For a quotation that takes one row.
+const card_style = Style { size: 15, anchor: :middle, max_width: card_width - 2 * card_padding }
+
+// In the table, a quotation goes between its label and the column of the first of eight scraps.
+const row_quote_left = 145
+const row_quote_width = 250
+const row_style = Style { size: 15, anchor: :middle, max_width: row_quote_width }
+const dot_radius = 6
+const dot_rise = 5  // How far a dot's center is above the baseline.
 
 pub fn pages(puzzle: Puzzle, title: Str, paper: Paper, header: Str = "") -> List<Text> {
   mistakes = captions.of(puzzle)
@@ -42,7 +55,7 @@ data Place { left: Int, width: Int, y: Int }
 
 fn Place.x(self) -> Int { @left + @width / 2 }
 
-fn card_height(caption: Caption) -> Int { 42 + caption.extra_height(card_style) }
+fn card_height(caption: Caption) -> Int { least_card_height + caption.extra_height(card_style) }
 
 // Gives each line of descent a column of its own, so that no two branches can cross.
 fn lay_out(puzzle: Puzzle, mistakes: [Caption]) -> List<Place> {
@@ -104,11 +117,12 @@ fn draw_branch(from: Place, to: Place, mistakes: [Caption]) -> Html {
 
 fn draw_card(x: Int, top: Int, caption: Caption) -> Html {
   label = "{caption.label()} in line {caption.line}"
+  style = Style { ..label_style, anchor: :middle, max_width: card_style.max_width }
   """
     <g class="mistake"><rect x="{x - card_width / 2}" y="{top}" width="{card_width}"
       height="{card_height(caption)}" rx="5" fill="#fffaec" stroke="{svg.pale_ink}"/>
-    {svg.text(x, top + 15, label, Style { ..card_style, size: 13, color: svg.faded_ink })}
-    {caption.quote(x, top + 33, card_style)}</g>
+    {svg.text(x, top + card_label_baseline, label, style)}
+    {caption.quote(x, top + card_quote_baseline, card_style)}</g>
     """
 }
 
@@ -139,19 +153,20 @@ fn fill_grid(puzzle: Puzzle, mistakes: [Caption]) -> Block {
 }
 
 fn fill_row(puzzle: Puzzle, caption: Caption, y: Int) -> Html {
-  label_style = Style { size: 13, color: svg.faded_ink }
   var shapes: List<Html> = [
     svg.text(grid.first_column_width / 2, y, "{caption.line}", row_style),
-    svg.text(grid.first_column_width + 10, y, caption.label(), label_style),
+    svg.text(grid.wide_column_text_left, y, caption.label(), label_style),
   ]
 
-  shapes.append(caption.quote(270, y, row_style))
+  shapes.append(caption.quote(row_quote_left + row_quote_width / 2, y, row_style))
   survivors = puzzle.survivors()
   for column, at in survivors {
     if not puzzle.tree.manuscripts[at].mistakes.has(caption.mistake) { continue }
     fill = if puzzle.tree.own_mistakes(at).has(caption.mistake) { svg.red } else { "none" }
     x = grid.column_x(column, survivors.size)
-    shapes.push("<circle cx='{x}' cy='{y - 5}' r='6' fill='{fill}' stroke='{svg.ink}'/>")
+    shapes.push(
+      "<circle cx='{x}' cy='{y - dot_rise}' r='{dot_radius}' fill='{fill}' stroke='{svg.ink}'/>"
+    )
   }
 
   "<g class='row'>{shapes}</g>\n"

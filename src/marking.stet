@@ -38,7 +38,7 @@ fn draw_row(puzzle: Puzzle, number: Int, copies: [Char], y: Int) -> Html {
   centered = Style { anchor: :middle }
   var shapes: List<Html> = [
     svg.text(grid.first_column_width / 2, y, "{number}", centered),
-    svg.text(grid.first_column_width + 10, y, "{puzzle.seed}", Style { color: svg.faded_ink }),
+    svg.text(grid.wide_column_text_left, y, "{puzzle.seed}", Style { color: svg.faded_ink }),
   ]
 
   answer = puzzle.answer()

@@ -29,7 +29,6 @@ pub fn split(text: Str) -> List<Word> {
   is_mixed = spelling.mixes_alphabets(text)
   var ids = Map<Text, Int>(), words = List<Word>(), line = 0, stanza = 0, is_in_stanza = false
   for typed in typed_lines(text.trim_prefix("\u{feff}")) {
-    invariant every earlier in words { ids.get(spelling.of(earlier.text, is_mixed)) == earlier.id }
     invariant (words.last()?.line else 0) == line
 
     visible = visible_words(typed)

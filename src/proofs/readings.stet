@@ -96,6 +96,7 @@ proof fn keeps_track(
   scribe.copy_is_kept(original, reading, at + 1, original.size)
   uses_more(reading, mistakes, at)
   if makes(reading, :swap, at) {
+    // No other mistake involves either of the swapped words.
     prove not makes(reading, :drop, at) and not makes(reading, :repeat, at)
     prove not makes(reading, :drop, at + 1)
       and not makes(reading, :repeat, at + 1)
